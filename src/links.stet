@@ -1,0 +1,78 @@
+// Dots, the links between them, and sets of links as bit masks.
+
+pub const max_dots = 8
+pub const max_links = 28
+
+pub type DotCount = Int where 2 <= it <= max_dots
+pub type Dot = Int where 0 <= it < max_dots
+
+// Links are numbered AB, AC, BC, AD, BD, CD and so on. So a link has the same number on every
+// board, and a smaller board uses the lowest bits of a mask.
+pub type Link = Int where 0 <= it < max_links
+
+// An edge mask, with a bit for each link.
+pub type Links = u32
+
+const ends_by_link: List<(Dot, Dot)> = list_ends()
+
+fn list_ends() -> List<(Dot, Dot)> {
+  var pairs = List<(Dot, Dot)>()
+  for high in 1..max_dots {
+    for low in 0..high { pairs.push((low, high)) }
+  }
+
+  pairs
+}
+
+pub fn between(a: Dot, b: Dot) -> Link {
+  require a != b
+
+  high = max(a, b)
+  high * (high - 1) / 2 + min(a, b)
+}
+
+// Returns the earlier dot first.
+pub fn ends(link: Link) -> (Dot, Dot) { ends_by_link[link] }
+
+// Returns every link on a board with that many dots.
+pub fn among(dots: DotCount) -> Links { (u32(1) << (dots * (dots - 1) / 2)) - 1 }
+
+pub inline fn only(link: Link) -> Links { u32(1) << link }
+
+pub inline fn has(set: Links, link: Link) -> Bool { set & only(link) != 0 }
+
+pub inline fn is_within(part: Links, whole: Links) -> Bool { part & ~whole == 0 }
+
+pub inline fn for_each(set: Links, visit: fn(Link)) {
+  var remaining = set
+  while remaining != 0 {
+    visit(remaining.trailing_zeros())
+    remaining &= remaining - 1  // This clears the lowest bit that's set.
+  }
+}
+
+// Returns the links in alphabetical order, which is how people expect to read them.
+pub fn list(set: Links) -> List<Link> {
+  var found = List<Link>()
+  for_each(set, link => found.push(link))
+  found.sorted_by(link => ends(link))
+}
+
+pub fn dot_name(dot: Dot) -> Text { "{Char(u8('A' + dot))}" }
+
+pub fn name(link: Link) -> Text {
+  (low, high) = ends(link)
+  dot_name(low) + dot_name(high)
+}
+
+pub fn names(set: Links) -> Text { list(set).map(link => name(link)).join(" ") }
+
+// Reads two different letters, in either order and either case.
+pub fn parse(word: [u8]) -> Link? {
+  [first, second] = word else return none
+  a = try parse_dot(first)
+  b = try parse_dot(second)
+  if a == b { none } else { between(a, b) }
+}
+
+fn parse_dot(letter: u8) -> Dot? { Dot.of(Int(letter.lower_ascii()) - 'a') }
