@@ -1,0 +1,180 @@
+// Canonical labeling: it renames a position's dots in a way that depends only on how they're
+// linked.
+//
+// The dots are sorted into classes, and a class is split whenever its dots differ in how many red
+// or blue links they have into some class. If dots are still tied after that, each in turn is put
+// first, and the smallest result wins. No step looks at a dot's name, except to order dots that
+// can trade places without changing the position.
+//
+// Each dot has one lane of a vector, so a step handles all eight at once. A smaller board is just
+// one whose other dots have no colored links. Those sort last, so a key fits its own board.
+import ./links { Dot, max_dots, max_links }
+import ./position { Position }
+
+// The two masks of the renamed position, with blue's above red's.
+pub type Key = u64 where it >> (2 * max_links) == 0
+
+// A number for each dot.
+type Row = [u32; max_dots]
+
+// For each pair of dots, 1 if their link is red and 0x100 if it is blue. So a sum of these has a
+// byte for each color.
+type Colors = [Row; max_dots]
+
+const either_color: u32 = 0x101
+const both_bytes: u32 = 0xffff
+
+// A dot's rank is the number of dots in earlier classes. So the dots of a class share a rank, and
+// once there are no ties, the ranks are the new names.
+const all_tied: Row = [0, 0, 0, 0, 0, 0, 0, 0]
+const by_name: Row = [0, 1, 2, 3, 4, 5, 6, 7]
+
+// What `ranks_in_use` returns when there are no ties.
+const every_rank: u32 = 0xff
+
+// The link between each pair of dots. A dot is paired with itself by a bit that's never set.
+const link_numbers: [Row; max_dots] = number_links()
+
+fn number_links() -> [Row; max_dots] {
+  var numbers = [[u32(max_links); max_dots]; max_dots]
+  for link in 0..max_links {
+    (low, high) = links.ends(link)
+    numbers[low][high] = u32(link)
+    numbers[high][low] = u32(link)
+  }
+
+  numbers
+}
+
+// Two positions have the same key exactly when one is the other with its dots renamed.
+pub simd fn key(position: Position) -> Key {
+  colors = colors_of(position)
+  var ranks = first_ranks(colors)
+  if ranks_in_use(ranks) == every_rank or refine(colors, edit ranks) == every_rank {
+    return renamed(colors, ranks)
+  }
+
+  break_tie(colors, ranks)
+}
+
+// Ranks the dots by their numbers of links. It also separates twins, which are dots that have the
+// same link to every other dot. Any order of twins gives the same key, and trying them all would
+// take 40,320 tries on an empty board.
+inline fn first_ranks(colors: Colors) -> Row {
+  neighbors = links_by_class(colors, by_name)
+  var scores = links_by_class(colors, all_tied)
+  for dot in 0..max_dots { scores[dot] = (scores[dot] ^ both_bytes) <<% 3 }
+
+  // The low three bits count a dot's earlier twins.
+  for other in 0..max_dots {
+    for dot in 0..max_dots {
+      pair = (either_color << other) | (either_color << dot)
+      is_twin = (neighbors[other] ^ neighbors[dot]) & ~pair == 0
+      scores[dot] +%= if other < dot and is_twin { 1 } else { 0 }
+    }
+  }
+
+  ranks_of(scores)
+}
+
+// Splits classes until none will split, and returns the ranks that are then in use.
+inline fn refine(colors: Colors, edit ranks: Row) -> u32 {
+  var before: u32 = 0
+  loop {
+    var scores = links_by_class(colors, ranks)
+    for dot in 0..max_dots {
+      scores[dot] = (ranks[dot] <<% 16) | (scores[dot] ^ both_bytes)
+    }
+
+    ranks = ranks_of(scores)
+
+    in_use = ranks_in_use(ranks)
+    if in_use == every_rank or in_use == before { return in_use }
+    before = in_use
+  }
+}
+
+// Puts each dot of the first tied class ahead of the others, and returns the smallest key.
+simd fn break_tie(colors: Colors, ranks: Row) -> Key {
+  // A tie leaves the next rank unused.
+  tied_rank = u32((~ranks_in_use(ranks)).trailing_zeros() - 1)
+  var smallest = u64.max_value()
+  for chosen in 0..max_dots {
+    if ranks[chosen] != tied_rank { continue }
+    var split = copy ranks
+    for dot in 0..max_dots {
+      split[dot] +%= if ranks[dot] == tied_rank and by_name[dot] != u32(chosen) { 1 } else { 0 }
+    }
+
+    is_done = refine(colors, edit split) == every_rank
+    smallest =
+      min(smallest, if is_done { renamed(colors, split) } else { break_tie(colors, split) })
+  }
+
+  smallest
+}
+
+// The helpers below use wrapping operators and masked shifts, since a guard would stop a loop from
+// being vectorized. Nothing wraps: a rank is below 8, a link's number below 32, and a score below
+// 2^19.
+
+inline fn colors_of(position: Position) -> Colors {
+  var colors = [[u32(0); max_dots]; max_dots]
+  for other in 0..max_dots {
+    for dot in 0..max_dots {
+      link = Int(link_numbers[other][dot] & 31)
+      colors[other][dot] = ((position.red >> link) & 1) | (((position.blue >> link) & 1) << 8)
+    }
+  }
+
+  colors
+}
+
+// Counts each dot's links into each class, with a byte for each color. A class's count starts at
+// the bit that its rank names. A class of n dots has n bits before the next rank, so its count
+// always fits.
+inline fn links_by_class(colors: Colors, ranks: Row) -> Row {
+  var counts = [u32(0); max_dots]
+  for other in 0..max_dots {
+    shifts = [ranks[other]; max_dots]
+    for dot in 0..max_dots { counts[dot] +%= colors[other][dot] <<% Int(shifts[dot] & 7) }
+  }
+
+  counts
+}
+
+// The lowest score comes first.
+inline fn ranks_of(scores: Row) -> Row {
+  var ranks = [u32(0); max_dots]
+  for other in 0..max_dots {
+    for dot in 0..max_dots {
+      // AVX2 can only compare signed numbers.
+      ranks[dot] +%= if i32.wrap(scores[other]) < i32.wrap(scores[dot]) { 1 } else { 0 }
+    }
+  }
+
+  ranks
+}
+
+// Returns a bit for each rank that some dot has.
+inline fn ranks_in_use(ranks: Row) -> u32 {
+  var in_use: u32 = 0
+  for dot in 0..max_dots { in_use |= u32(1) << Int(ranks[dot] & 7) }
+  in_use
+}
+
+// With no ties, each class is one dot, so a dot's counts are its neighbors under their new names.
+// Its links to the earlier ones are a run of bits in the new mask.
+inline fn renamed(colors: Colors, ranks: Row) -> Key {
+  neighbors = links_by_class(colors, ranks)
+  var red: u32 = 0, blue: u32 = 0
+  for dot in 0..max_dots {
+    rank = ranks[dot] & 7
+    earlier = (u32(1) << Int(rank)) -% 1
+    first_link = Int(((rank *% (rank -% 1)) >> 1) & 31)
+    red |= (neighbors[dot] & earlier) <<% first_link
+    blue |= ((neighbors[dot] >> 8) & earlier) <<% first_link
+  }
+
+  u64(red) | (u64(blue) << max_links)
+}
