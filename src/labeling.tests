@@ -1,18 +1,10 @@
 import random
 import ./links { DotCount, Links }
 import ./renaming { is_renaming, rename, rename_links, shuffled_names }
+import ./samples { links_named }
 
 fn position_of(stored: Key) -> Position {
   Position { red: u32(stored % (1 << max_links)), blue: u32(stored >> max_links) }
-}
-
-fn links_named(text: Str) -> Links {
-  var set: Links = 0
-  for word in text.words() {
-    set |= links.only(links.parse(word) else panic("not a link"))
-  }
-
-  set
 }
 
 // A key that is itself a renaming of its position can't be shared by one that really differs.

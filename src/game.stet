@@ -1,0 +1,83 @@
+// The referee: which moves are allowed, and how a game ends.
+import ./figure { Figure }
+import ./links { DotCount, Link, Links }
+import ./position { Player, Position }
+
+// What the math circle chose. `copies` has each set of links that makes the figure.
+pub type Rules {
+  pub readonly dots: DotCount,
+  pub readonly figure: Figure,
+  pub readonly copies: List<Links>,
+} where every placed in copies { placed != 0 }
+
+// Returns none if the figure needs more dots.
+pub fn Rules.of(dots: DotCount, figure: Figure) -> Rules? {
+  copies = figure.copies(dots)
+  if copies.is_empty() { none } else { Rules { dots, figure, copies } }
+}
+
+pub fn Rules.free_links(self, position: Position) -> Links {
+  links.among(@dots) & ~position.colored()
+}
+
+pub type Ending = draw | loss(loser: Player, completed: Links)
+
+pub table Refusal | reason: Str {
+  game_over       | "the game is already over"
+  off_the_board   | "that link isn't on this board"
+  already_colored | "that link is already colored"
+}
+
+pub type Game {
+  pub readonly rules: Rules,
+  pub readonly position: Position,
+  pub readonly ending: Ending?,
+}
+  // A loss comes with a whole figure, all of it in the loser's color.
+  claim if @ending is some(:loss(loser, completed)) {
+    @rules.copies.has(completed) and links.is_within(completed, @position.links_of(loser))
+  }
+
+  // Nobody gets away with completing the figure.
+  claim if @ending is not some(:loss(_, _)) {
+    every placed in @rules.copies {
+      not links.is_within(placed, @position.red) and not links.is_within(placed, @position.blue)
+    }
+  }
+
+  // A game isn't drawn while links are left, and doesn't go on without them.
+  claim if @ending is some(:draw) { @rules.free_links(@position) == 0 }
+  claim if @ending is none { @rules.free_links(@position) != 0 }
+
+pub fn Game.new(take rules: Rules) -> Game { Game { rules, position: Position {}, ending: none } }
+
+// Colors a link for the player whose turn it is.
+pub fn Game.play(edit self, link: Link) {
+  spec before = old @position
+  claim succeeds == (old @ending is none and links.has(@rules.free_links(before), link))
+  claim if fails { identical(self, old self) }
+  claim identical(@rules, old @rules)
+
+  // The mover gains that link, the other player's links stay as they were, and the turn passes.
+  claim if succeeds {
+    @position.links_of(before.mover()) == before.links_of(before.mover()) | links.only(link)
+      and @position.links_of(before.mover().other()) == before.links_of(before.mover().other())
+      and @position.mover() != before.mover()
+  }
+
+  // Only your own move can make you lose.
+  claim if succeeds and @ending is some(:loss(loser, _)) { loser == before.mover() }
+
+  if @ending is not none { fail Refusal.game_over }
+  if not links.has(links.among(@rules.dots), link) { fail Refusal.off_the_board }
+  if links.has(@position.colored(), link) { fail Refusal.already_colored }
+
+  mover = @position.mover()
+  @position = @position.after(link)
+  own = @position.links_of(mover)
+  if @rules.copies.first_where(placed => links.is_within(placed, own)) is some(completed) {
+    @ending = :loss(mover, completed)
+  } else if @rules.free_links(@position) == 0 {
+    @ending = :draw
+  }
+}
