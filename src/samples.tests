@@ -1,7 +1,9 @@
 // Helpers that let a test write links and games as text.
-import ./figure { Figure }
+import random
+import ./figure { Figure, Named }
 import ./game { Game, Rules }
 import ./links { DotCount, Link, Links }
+import ./position { Player }
 
 pub fn link_named(word: Str) -> Link { links.parse(word) else panic("not a link") }
 
@@ -20,4 +22,24 @@ pub fn game_after(dots: DotCount, figure_text: Str, moves: Str) -> Game {
   var game = Game.new(rules_for(dots, figure_text))
   for word in moves.words() { game.play(link_named(word)) }
   game
+}
+
+// The figure is a named one, or else a few links at random.
+pub fn random_rules(dots: DotCount, edit rng: random.Rng) -> Rules {
+  named = rng.choice(Named.all) else panic("there are named figures")
+  if rng.below(2) == 0 and Figure.parse(named.name) is some(figure) {
+    if Rules.of(dots, figure) is some(rules) { return rules }
+  }
+
+  var all = links.list(links.among(min(dots, 6)))
+  rng.shuffle(edit all)
+  rules_for(dots, all.first_items(1 + rng.below(6)).map(link => links.name(link)).join(","))
+}
+
+// Returns the free links that wouldn't complete the figure for this player.
+pub fn safe_links(game: Game, player: Player) -> List<Link> {
+  links.list(game.rules.free_links(game.position)).filter(link => {
+    own = game.position.links_of(player) | links.only(link)
+    not game.rules.copies.any(placed => links.is_within(placed, own))
+  })
 }
