@@ -2,6 +2,7 @@
 import ./game { Game, Rules }
 import ./labeling { Key }
 import ./links { Link, Links, max_links }
+import ./ordering
 import ./outlook { Outlook }
 import ./position { Player }
 import ./verdicts { Goal, Table }
@@ -48,7 +49,8 @@ pub fn Solver.best_move(edit self, game: Game) -> Link {
     :draw => :at_least_a_draw
     :win_for(_) => {
       safe = outlook.mover.safe
-      return (if safe != 0 { safe } else { @rules.free_links(game.position) }).trailing_zeros()
+      choices = if safe != 0 { safe } else { @rules.free_links(game.position) }
+      return ordering.cheapest(choices, ordering.costs(outlook))
     }
   }
 
@@ -99,10 +101,11 @@ fn find_move(edit solved: Table, outlook: Outlook, goal: Goal, edit deeper: [Out
     }
   })
 
-  if known_move is not none { return known_move }
+  if known_move is not none or untried == 0 { return known_move }
 
+  costs = ordering.costs(outlook)
   while untried != 0 {
-    link = untried.trailing_zeros()
+    link = ordering.cheapest(untried, costs)
     untried &= ~links.only(link)
     deeper[0].follow(outlook, link)
     if not reaches(edit solved, deeper[0], keys[link], reply_goal, edit deeper[1..]) { return link }
