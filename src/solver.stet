@@ -1,4 +1,5 @@
 // Solves a game by a depth-first search, which looks at each position once under any of its names.
+import ./counting
 import ./game { Game, Rules }
 import ./labeling { Key }
 import ./links { Link, Links, max_links }
@@ -71,12 +72,10 @@ fn reaches(
 ) -> Bool {
   if solved.reaches(key, goal) is some(known) { return known }
 
-  is_reached = if outlook.mover.moves_left == 0 {
-    goal is :at_least_a_draw
-  } else {
-    find_move(edit solved, outlook, goal, edit deeper) is not none
-  }
+  // Counting is cheap to repeat, so its answers aren't stored. It always settles a full board.
+  if counting.reaches(outlook, goal) is some(counted) { return counted }
 
+  is_reached = find_move(edit solved, outlook, goal, edit deeper) is not none
   solved.record(key, goal, is_reached)
   is_reached
 }
