@@ -63,17 +63,34 @@ simd fn Side.follow_own_move(edit self, before: Side, move: Links) {
   moves_left = before.moves_left - 1
   @safe = safe
   @moves_left = moves_left
-  @hazards.clear()
-  for hazard in before.hazards {
-    if is_hazard(hazard & ~move, safe, moves_left) { @hazards.push(hazard & ~move) }
-  }
+  keep_hazards(
+    edit @hazards,
+    before.hazards,
+    move,
+    hazard => is_hazard(hazard & ~move, safe, moves_left),
+  )
 }
 
-simd fn Side.follow_opponents_move(edit self, before: Side, move: Links) {
+fn Side.follow_opponents_move(edit self, before: Side, move: Links) {
   @safe = before.safe & ~move
   @moves_left = before.moves_left
-  @hazards.clear()
-  for hazard in before.hazards {
-    if hazard & move == 0 { @hazards.push(hazard) }
+  keep_hazards(edit @hazards, before.hazards, move, hazard => hazard & move == 0)
+}
+
+// Replaces `kept` with the hazards that pass the test, less the move. The test is hard to predict,
+// so every hazard is stored, and one that fails is then overwritten.
+inline fn keep_hazards(
+  edit kept: List<Links>,
+  hazards: [Links],
+  move: Links,
+  passes: fn(Links) -> Bool,
+) {
+  kept.grow_to(hazards.size, 0)
+  var count = 0
+  for hazard in hazards {
+    kept[count] = hazard & ~move
+    count += Int(passes(hazard))
   }
+
+  kept.truncate(count)
 }
