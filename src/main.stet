@@ -6,6 +6,7 @@ import ./figure { Figure, Named }
 import ./game { Game, Rules }
 import ./links { max_dots }
 import ./report
+import ./session { Computer }
 
 // Red and Blue take turns coloring links between dots, which are named A, B, C and so on. Red
 // starts. The first to complete the forbidden figure in their own color loses.
@@ -18,8 +19,15 @@ data Options {
 type Dots = Int where 2 <= it <= max_dots, "has to be from 2 to 8"
 
 type Command =
-  | solve(moves: List<Text>)  // say who wins, from the start or after some moves such as AB CD
-  | figures                   // list the figures that have names
+  | solve(moves: List<Text>)       // say who wins, from the start or after some moves such as AB CD
+  | play(moves: List<Text>, Play)  // play a game, from the start or after some moves
+  | figures                        // list the figures that have names
+
+data Play {
+  computer: Computer = :blue,  // which color the computer plays
+}
+
+Play is cli.Cli { computer as "-c --computer" }
 
 Options is cli.Cli {
   dots as "-d --dots N", figure as "-f --figure FIGURE", command as "COMMAND"
@@ -55,6 +63,7 @@ fn figure_list() -> Text {
 fn run(options: Options) {
   match options.command {
     :solve(moves) => io.write_stdout(report.solution(set_up(options, moves)))
+    :play(moves, play) => session.play(set_up(options, moves), play.computer)
     :figures => io.write_stdout(figure_list())
   }
 }

@@ -1,5 +1,7 @@
 // These tests run the real main on a simulated machine.
+import random
 import server/scenarios { CommandResult, run_command }
+import ./samples { links_named }
 
 fn with_tool(scene: fn()) { scenarios.run(main, autostart: false, scene) }
 
@@ -76,6 +78,81 @@ test "a board has from 2 to 8 dots" with scenarios {
     expect refused == CommandResult {
       exit_code: 2,
       stderr: "avoid: --dots: has to be from 2 to 8 (see --help)\n",
+    }
+  })
+}
+
+test "a person can ask for a hint, make mistakes and finish a game" with scenarios {
+  expected = """
+    Avoid the figure (AB BC) on 3 dots.
+    With perfect play, Blue wins.
+    Type a link such as AB, or hint, or quit.
+
+       A  B  C
+    A     .  .
+    B  .     .
+    C  .  .
+
+    Red's move: Try AB. With perfect play, Blue wins.
+    Red's move: Type a link such as AB, or hint, or quit.
+    Red's move: You can't color AD: that link isn't on this board.
+    Red's move: Blue colors AC.
+
+       A  B  C
+    A     r  b
+    B  r     .
+    C  b  .
+
+    Red's move: You can't color AC: that link is already colored.
+    Red's move:\u{20}
+       A  B  C
+    A    [r] b
+    B [r]   [r]
+    C  b [r]
+
+    Red completed the figure AB BC and loses. Blue wins.
+
+    """
+  with_tool(() => {
+    expect run_command("play -d 3 -f AB,BC", input: "Hint\nwhat?\nAD\n ba \r\nAC\nBC")
+      == CommandResult { stdout: expected }
+  })
+}
+
+test "quitting or ending the input announces no result" with scenarios {
+  input = each("AB\nquit\nEF\n", "AB\n", "")
+  with_tool(() => {
+    played = run_command("play", input: input)
+    expect played.exit_code == 0 and played.stdout.ends_with("The game wasn't finished.\n")
+  })
+}
+
+test "the computer plays the colors that it's given" with scenarios {
+  with_tool(() => {
+    expect run_command("play -d 5 -c both").stdout.ends_with("It's a draw.\n")
+    expect run_command("play -d 2 -f AB -c red").stdout
+      .ends_with("Red completed the figure AB and loses. Blue wins.\n")
+    expect run_command("play -d 3 -c neither AB", input: "AC\nBC\n").stdout
+      .ends_with("It's a draw.\n")
+  })
+}
+
+// The person types every link in a random order, so some are refused.
+test "the computer wins at Sim, and shows a triangle that the person colored" (seed: u64)
+    with scenarios {
+  var rng = random.new(seed), typed = links.list(links.among(6)).map(link => links.name(link))
+  rng.shuffle(edit typed)
+  with_tool(() => {
+    output = run_command("play", input: typed.join("\n")).stdout
+    last_line = output.lines().last() else panic("nothing was printed")
+    ["Red", "completed", "the", "triangle", a, b, c, "and", "loses.", "Blue", "wins."] =
+      last_line.words().list() else panic("{last_line}")
+    expect links_named("{a} {b} {c}").count_ones() == 3 and Set.of("{a}{b}{c}".bytes).size == 3
+    for shown in [a, b, c] {
+      row = output.lines().last_where(line => line.starts_with("{shown[..1]} "))
+        else panic("no such row")
+      expect row[2 + 3 * Int(shown[1] - 'A')..].starts_with("[r]")
+      expect not output.contains("Blue colors {shown}")
     }
   })
 }

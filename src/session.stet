@@ -1,0 +1,77 @@
+// A game at the terminal, between people, the computer or both.
+import io
+import ./display
+import ./game { Game }
+import ./links
+import ./position { Player }
+import ./solver { Solver }
+
+// The colors that the computer plays.
+pub type Computer = red | blue | both | neither
+
+table is_computer(computer: Computer, player: Player) -> Bool {
+  :red  | :red  => true
+  :blue | :blue => true
+  :both | _     => true
+  _     | _     => false
+}
+
+const instructions = "Type a link such as AB, or hint, or quit."
+
+pub fn play(take game: Game, computer: Computer) {
+  var solver = Solver.new(game.rules), input = io.stdin()
+  say(display.heading(game.rules))
+  if game.ending is none {
+    say("With perfect play, {display.verdict(solver.verdict(game))}.")
+    if computer is not :both { say(instructions) }
+  }
+
+  loop {
+    if game.ending is some(ending) {
+      return say("\n{display.board(game)}\n{display.announcement(game.rules, ending)}")
+    }
+
+    mover = game.position.mover()
+    if is_computer(computer, mover) {
+      link = solver.best_move(game)
+      game.play(link) catch refusal { panic("the computer's move was refused: {refusal.reason}") }
+      say("{mover.title} colors {links.name(link)}.")
+    } else {
+      say("\n{display.board(game)}")
+      if take_turn(edit game, edit solver, edit input) is :left {
+        return say("The game wasn't finished.")
+      }
+    }
+  }
+}
+
+type Turn = moved | left
+
+// Asks until the person makes a move that's allowed, quits or ends the input.
+fn take_turn(edit game: Game, edit solver: Solver, edit input: io.Reader) -> Turn {
+  loop {
+    io.write_stdout("{game.position.mover().title}'s move: ")
+    line = input.read_line() else {
+      say("")
+      return :left
+    }
+
+    word = line.trim()
+    if word.equals_no_case_ascii("quit") { return :left }
+    if word.equals_no_case_ascii("hint") {
+      best = links.name(solver.best_move(game))
+      say("Try {best}. With perfect play, {display.verdict(solver.verdict(game))}.")
+    } else if links.parse(word) is some(link) {
+      game.play(link) catch refusal {
+        say("You can't color {links.name(link)}: {refusal.reason}.")
+        continue
+      }
+
+      return :moved
+    } else {
+      say(instructions)
+    }
+  }
+}
+
+fn say(line: Str) { io.write_stdout("{line}\n") }
