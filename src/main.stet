@@ -19,14 +19,20 @@ data Options {
 type Dots = Int where 2 <= it <= max_dots, "has to be from 2 to 8"
 
 type Command =
-  | solve(moves: List<Text>)       // say who wins, from the start or after some moves such as AB CD
+  // say who wins, from the start or after some moves such as AB CD
+  | solve(moves: List<Text>, Solve)
   | play(moves: List<Text>, Play)  // play a game, from the start or after some moves
   | figures                        // list the figures that have names
+
+data Solve {
+  every_move: Bool,  // say which moves win, which draw and which lose
+}
 
 data Play {
   computer: Computer = :blue,  // which color the computer plays
 }
 
+Solve is cli.Cli { every_move as "-e --every-move" }
 Play is cli.Cli { computer as "-c --computer" }
 
 Options is cli.Cli {
@@ -62,7 +68,8 @@ fn figure_list() -> Text {
 
 fn run(options: Options) {
   match options.command {
-    :solve(moves) => io.write_stdout(report.solution(set_up(options, moves)))
+    :solve(moves, solve) =>
+      io.write_stdout(report.solution(set_up(options, moves), solve.every_move))
     :play(moves, play) => session.play(set_up(options, moves), play.computer)
     :figures => io.write_stdout(figure_list())
   }

@@ -19,6 +19,18 @@ test "it reports the winner" with scenarios {
   })
 }
 
+test "it can give every move's verdict" with scenarios {
+  with_tool(() => {
+    // BC completes Red's triangle. After BD, Blue's last link is BC, which completes nothing.
+    expect run_command("solve -e -d 4 AB AD AC CD").stdout
+      .contains("A best move: BD\nMoves that draw: BD\nMoves that lose: BC\nPositions")
+
+    // Blue has two links of the triangle BCD. If Red takes AD, Blue has to complete it.
+    expect run_command("solve -e -d 4 AB BC AC CD").stdout
+      .contains("A best move: AD\nMoves that win: AD\nMoves that draw: BD\nPositions")
+  })
+}
+
 test "a lost game shows the completed figure" with scenarios {
   expected = """
     Avoid the triangle (AB AC BC) on 4 dots.

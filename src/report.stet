@@ -2,10 +2,10 @@
 import ./display
 import ./game { Game }
 import ./labeling
-import ./links
+import ./links { Links }
 import ./solver { Solver }
 
-pub fn solution(game: Game) -> Text {
+pub fn solution(game: Game, lists_every_move: Bool) -> Text {
   var report = "{display.heading(game.rules)}\n\n{display.board(game)}\n"
   report.add("Key: {labeling.key(game.position).hex(14)}\n")
   if game.ending is some(ending) {
@@ -16,6 +16,27 @@ pub fn solution(game: Game) -> Text {
   mover = game.position.mover()
   report.add("{mover.title} to move. With perfect play, {display.verdict(solver.verdict(game))}.\n")
   report.add("A best move: {links.name(solver.best_move(game))}\n")
+  if lists_every_move { report.add(moves_by_verdict(game, edit solver)) }
   report.add("Positions in the table: {solver.table_size().with_commas()}\n")
   report
+}
+
+fn moves_by_verdict(game: Game, edit solver: Solver) -> Text {
+  mover = game.position.mover()
+  var winning: Links = 0, drawing: Links = 0, losing: Links = 0
+  for link in links.list(game.rules.free_links(game.position)) {
+    var next = copy game
+    next.play(link) catch refusal { panic("a free link was refused: {refusal.reason}") }
+    match solver.verdict(next) {
+      :win_for(winner) if winner == mover => winning |= links.only(link)
+      :win_for(_) => losing |= links.only(link)
+      :draw => drawing |= links.only(link)
+    }
+  }
+
+  move_line("win", winning) + move_line("draw", drawing) + move_line("lose", losing)
+}
+
+fn move_line(outcome: Str, moves: Links) -> Text {
+  if moves == 0 { "" } else { "Moves that {outcome}: {links.names(moves)}\n" }
 }
