@@ -2,6 +2,8 @@
 import cli
 import io
 import system
+import terminal
+import ./display { Style }
 import ./figure { Figure, Named }
 import ./game { Game, Rules }
 import ./links { max_dots }
@@ -67,10 +69,11 @@ fn figure_list() -> Text {
 }
 
 fn run(options: Options) {
+  style: Style = if terminal.palette(:output) is :plain | :no_color { :plain } else { :colored }
   match options.command {
     :solve(moves, solve) =>
-      io.write_stdout(report.solution(set_up(options, moves), solve.every_move))
-    :play(moves, play) => session.play(set_up(options, moves), play.computer)
+      io.write_stdout(report.solution(set_up(options, moves), solve.every_move, style))
+    :play(moves, play) => session.play(set_up(options, moves), play.computer, style)
     :figures => io.write_stdout(figure_list())
   }
 }

@@ -168,3 +168,12 @@ test "the computer wins at Sim, and shows a triangle that the person colored" (s
     }
   })
 }
+
+test "links are in color on a terminal, unless NO_COLOR is set" with scenarios {
+  with_tool(() => {
+    expect run_command("solve -d 3 AB AC", has_terminal: true).stdout
+      .contains("A     \u{1b}[1;31mr\u{1b}[0m  \u{1b}[1;34mb\u{1b}[0m")
+    expect run_command("NO_COLOR=1 solve -d 3 AB AC", has_terminal: true).stdout
+      .contains("A     r  b")
+  })
+}

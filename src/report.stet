@@ -1,12 +1,12 @@
 // What the solve command prints.
-import ./display
+import ./display { Style }
 import ./game { Game }
 import ./labeling
 import ./links { Links }
 import ./solver { Solver }
 
-pub fn solution(game: Game, lists_every_move: Bool) -> Text {
-  var report = "{display.heading(game.rules)}\n\n{display.board(game)}\n"
+pub fn solution(game: Game, lists_every_move: Bool, style: Style) -> Text {
+  var report = "{display.heading(game.rules)}\n\n{display.board(game, style)}\n"
   report.add("Key: {labeling.key(game.position).hex(14)}\n")
   if game.ending is some(ending) {
     return "{report}{display.announcement(game.rules, ending)}\n"

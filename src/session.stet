@@ -1,6 +1,6 @@
 // A game at the terminal, between people, the computer or both.
 import io
-import ./display
+import ./display { Style }
 import ./game { Game }
 import ./links
 import ./position { Player }
@@ -18,7 +18,7 @@ table is_computer(computer: Computer, player: Player) -> Bool {
 
 const instructions = "Type a link such as AB, or hint, or quit."
 
-pub fn play(take game: Game, computer: Computer) {
+pub fn play(take game: Game, computer: Computer, style: Style) {
   var solver = Solver.new(game.rules), input = io.stdin()
   say(display.heading(game.rules))
   if game.ending is none {
@@ -28,7 +28,7 @@ pub fn play(take game: Game, computer: Computer) {
 
   loop {
     if game.ending is some(ending) {
-      return say("\n{display.board(game)}\n{display.announcement(game.rules, ending)}")
+      return say("\n{display.board(game, style)}\n{display.announcement(game.rules, ending)}")
     }
 
     mover = game.position.mover()
@@ -37,7 +37,7 @@ pub fn play(take game: Game, computer: Computer) {
       game.play(link) catch refusal { panic("the computer's move was refused: {refusal.reason}") }
       say("{mover.title} colors {links.name(link)}.")
     } else {
-      say("\n{display.board(game)}")
+      say("\n{display.board(game, style)}")
       if take_turn(edit game, edit solver, edit input) is :left {
         return say("The game wasn't finished.")
       }
