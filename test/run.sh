@@ -6,8 +6,41 @@ expect_text() {
   grep -qF -- "$1" out || { echo "expected '$1', but got: $(cat out)"; exit 1; }
 }
 
+key_after() {
+  "$PROGRAM" --dots 8 solve "$@" > solved
+  grep '^Key: ' solved
+}
+
 "$PROGRAM" solve > out
 expect_text 'With perfect play, Blue wins.'
 
 "$PROGRAM" solve --dots 8 > out
 expect_text 'With perfect play, Blue wins.'
+
+# Each dot here has two red links and no other, or two blue ones, so labeling has to break ties.
+two_loops=$(key_after AB EF BC FG CD GH DA HE)
+renamed=$(key_after HC AG CE GD EB DF BH FA)
+[ "$two_loops" = "$renamed" ]
+
+# These have the same numbers of links at every dot, but are one loop of eight and two of four.
+one_ring=$(key_after AB BC CD DE EF FG GH HA)
+two_rings=$(key_after AB BC CD DA EF FG GH HE)
+[ "$one_ring" != "$two_rings" ]
+
+# Whole games on the largest board end as the computer said that they would.
+"$PROGRAM" --dots 8 --figure square play --computer both > out
+expect_text 'With perfect play, Blue wins.'
+expect_text 'Red completed the square'
+[ "$(grep -o '\[r\]' out | wc -l)" -eq 8 ]  # The grid has each link twice.
+
+"$PROGRAM" --dots 8 --figure AB,AC,AD,AE,AF,AG,AH play --computer both > out
+expect_text "With perfect play, it's a draw."
+expect_text "Every link is colored, and nobody completed the figure. It's a draw."
+
+printf 'AB\nAC\nAD\nBC\n' | "$PROGRAM" play --computer neither BD CD > out
+expect_text 'Red completed the triangle AB AD BD and loses. Blue wins.'
+
+status=0
+"$PROGRAM" solve AB AB 2> out || status=$?
+[ "$status" -eq 2 ]
+expect_text 'avoid: move 2 (AB): that link is already colored'
