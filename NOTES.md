@@ -14,3 +14,20 @@
 4. The winner that's reported is the one who wins with perfect play.
 5. The computer never gives up a win, or a draw.
 6. The players take turns, a link is colored only once, and a refused move changes nothing.
+
+## Other rules
+- A figure is complete even if other links, of either color, cross it or join its dots.
+- A drawn figure is forbidden wherever it fits, whichever letters were used to draw it. It needn't
+  be connected.
+- A figure is refused if it lists a link twice, or needs more dots than the board has.
+- There's no passing. A player with no safe link has to complete the figure, and a last link that
+  completes it is a loss and not a draw.
+- If a move completes the figure in several places, one of them is shown.
+- When it's lost, the computer still plays a safe link while there is one.
+- A link can be typed in either order and either case. In `play`, a bad move is asked for again.
+- A key depends only on the colored links, and not on the figure or on how many dots are unused.
+  Swapping the two colors isn't a renaming.
+- The table is built afresh for each run, and nothing is saved.
+- Quitting, or ending the input, announces no result and exits with 0. A bad option or starting
+  move exits with 2, and a failure to read or write with 1.
+- Links are in color on a terminal, unless NO_COLOR is set.
