@@ -49,11 +49,19 @@ fn number_links() -> [Row; max_dots] {
 // Two positions have the same key exactly when one is the other with its dots renamed.
 pub simd fn key(position: Position) -> Key {
   colors = colors_of(position)
-  var ranks = first_ranks(colors)
-  if ranks_in_use(ranks) == every_rank or refine(colors, edit ranks) == every_rank {
-    return renamed(colors, ranks)
-  }
+  renamed(colors, final_ranks(colors))
+}
 
+// Returns the key, and the name that each dot has in it.
+pub simd fn key_and_names(position: Position) -> (Key, [u32; max_dots]) {
+  colors = colors_of(position)
+  ranks = final_ranks(colors)
+  (renamed(colors, ranks), ranks)
+}
+
+inline fn final_ranks(colors: Colors) -> Row {
+  var ranks = first_ranks(colors)
+  if ranks_in_use(ranks) == every_rank or refine(colors, edit ranks) == every_rank { return ranks }
   break_tie(colors, ranks)
 }
 
@@ -94,11 +102,12 @@ inline fn refine(colors: Colors, edit ranks: Row) -> u32 {
   }
 }
 
-// Puts each dot of the first tied class ahead of the others, and returns the smallest key.
-simd fn break_tie(colors: Colors, ranks: Row) -> Key {
+// Puts each dot of the first tied class ahead of the others, and returns the ranks that give the
+// smallest key.
+simd fn break_tie(colors: Colors, ranks: Row) -> Row {
   // A tie leaves the next rank unused.
   tied_rank = u32((~ranks_in_use(ranks)).trailing_zeros() - 1)
-  var smallest = u64.max_value()
+  var smallest = u64.max_value(), best = ranks
   for chosen in 0..max_dots {
     if ranks[chosen] != tied_rank { continue }
     var split = copy ranks
@@ -106,12 +115,12 @@ simd fn break_tie(colors: Colors, ranks: Row) -> Key {
       split[dot] +%= if ranks[dot] == tied_rank and by_name[dot] != u32(chosen) { 1 } else { 0 }
     }
 
-    is_done = refine(colors, edit split) == every_rank
-    smallest =
-      min(smallest, if is_done { renamed(colors, split) } else { break_tie(colors, split) })
+    if refine(colors, edit split) != every_rank { split = break_tie(colors, split) }
+    found = renamed(colors, split)
+    if found < smallest { (smallest, best) = (found, split) }
   }
 
-  smallest
+  best
 }
 
 // The helpers below use wrapping operators and masked shifts, since a guard would stop a loop from
