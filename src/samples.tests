@@ -43,3 +43,21 @@ pub fn safe_links(game: Game, player: Player) -> List<Link> {
     not game.rules.copies.any(placed => links.is_within(placed, own))
   })
 }
+
+// Plays safe links at random, until only a few links are free or the mover has no safe one.
+pub fn random_opening(rules: Rules, free_count: Int, edit rng: random.Rng) -> List<Link> {
+  var game = Game.new(rules), moves = List<Link>()
+  while rules.free_links(game.position).count_ones() > free_count {
+    link = rng.choice(safe_links(game, game.position.mover())) else break
+    game.play(link)
+    moves.push(link)
+  }
+
+  moves
+}
+
+pub fn replay(rules: Rules, moves: [Link]) -> Game {
+  var game = Game.new(rules)
+  for link in moves { game.play(link) }
+  game
+}

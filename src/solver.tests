@@ -1,57 +1,8 @@
 import random
 import ./links { DotCount }
-import ./position { Position }
+import ./minimax { Minimax }
 import ./renaming { shuffled_names }
-import ./samples { game_after, random_rules, rules_for, safe_links }
-
-// The plain version tries every move, and knows nothing of keys, hazards or goals. Its score is 1
-// if Red wins, -1 if Blue does, and 0 for a draw.
-type Minimax { rules: Rules, scores: Map<(Links, Links), Int> = Map() }
-
-fn Minimax.score(edit self, red: Links, blue: Links) -> Int {
-  if @scores.get((red, blue)) is some(known) { return known }
-  if @rules.copies.any(placed => placed & red == placed) { return -1 }
-  if @rules.copies.any(placed => placed & blue == placed) { return 1 }
-
-  is_reds_turn = red.count_ones() == blue.count_ones()
-  var choices = List<Int>()
-  for link in 0..@rules.dots * (@rules.dots - 1) / 2 {
-    bit = u32(1) << link
-    if (red | blue) & bit != 0 { continue }
-    choices.push(if is_reds_turn { @score(red | bit, blue) } else { @score(red, blue | bit) })
-  }
-
-  best = (if is_reds_turn { choices.max() } else { choices.min() }) else 0
-  @scores[(red, blue)] = best
-  best
-}
-
-fn Minimax.verdict(edit self, position: Position) -> Verdict {
-  score = @score(position.red, position.blue)
-  if score == 0 {
-    :draw
-  } else {
-    :win_for(if score > 0 { :red } else { :blue })
-  }
-}
-
-// Plays safe links at random, until only a few links are free or the mover has no safe one.
-fn random_opening(rules: Rules, free_count: Int, edit rng: random.Rng) -> List<Link> {
-  var game = Game.new(rules), moves = List<Link>()
-  while rules.free_links(game.position).count_ones() > free_count {
-    link = rng.choice(safe_links(game, game.position.mover())) else break
-    game.play(link)
-    moves.push(link)
-  }
-
-  moves
-}
-
-fn replay(rules: Rules, moves: [Link]) -> Game {
-  var game = Game.new(rules)
-  for link in moves { game.play(link) }
-  game
-}
+import ./samples { game_after, random_opening, random_rules, replay, rules_for, safe_links }
 
 // Compares with the plain version at each move of a game, in which the players often slip.
 fn expect_perfect_play(take game: Game, edit rng: random.Rng) {

@@ -1,0 +1,231 @@
+// Solves every position from the middle of the game on, by working back from the full board.
+//
+// Red's links are one of the atlas's patterns. Each pattern has a sheet whose items are the other
+// links, with a bit for each set of them that Blue could have. So Blue's moves stay within a sheet,
+// and each of Red's moves is one renumbering of the next pattern's sheet.
+import ./atlas { LinkMap, Step }
+import ./game { Rules }
+import ./links { Link, Links, max_dots, max_links }
+import ./packing
+import ./position { Position }
+import ./sheet { ItemCount, Items, Row, blank, min_items }
+import ./shuffle { Goals }
+import ./verdicts { Goal }
+
+// Whether Red can force the goal, having just made a pattern. A sheet marks the sets of Blue's
+// links against which Red can.
+type Prospect = misses | reaches | depends(packed: List<Row>)
+
+// Every position in which Red has `level` links and Blue is to move, by Red's pattern.
+pub type Layer {
+  pub readonly goal: Goal,
+  pub readonly level: Int,
+  span: Links,
+  prospects: List<Prospect>,
+}
+
+// Blue's links go by the pattern's names, and mustn't complete the figure.
+pub inline fn Layer.red_reaches(self, pattern: Int, blue: Links) -> Bool {
+  match @prospects[pattern] {
+    :misses => false
+    :reaches => true
+    :depends(packed) => {
+      others = @span & ~atlas.patterns(@level)[pattern]
+      packing.is_marked(packed, others.count_ones(), as_items(blue, others))
+    }
+  }
+}
+
+// The order in which links become items. Any order gives the same answers. This one was found by a
+// search over the whole atlas, for the fewest passes in `shuffle.merge`.
+const item_order =
+  "GH EH BH AE BE CE DF EF EG DG FG CG BG CD AG DE BD CF BF AD FH AC DH CH AH BC AF AB"
+
+// For each link, those that come before it in that order.
+const earlier: [Links; max_links] = list_earlier()
+
+fn list_earlier() -> [Links; max_links] {
+  var found = [u32(0); max_links], seen: Links = 0
+  for word in item_order.words() {
+    link = links.parse(word) else panic("not a link")
+    found[link] = seen
+    seen |= links.only(link)
+  }
+
+  found
+}
+
+// A link's item is its number among the links that Red doesn't have.
+inline fn item_of(link: Link, others: Links) -> Int { (others & earlier[link]).count_ones() }
+
+inline fn as_items(set: Links, others: Links) -> Items {
+  var items: Items = 0
+  links.for_each(set, link => { items |= u32(1) << item_of(link, others) })
+  items
+}
+
+// What's the same for all the layers of one game.
+//
+// `span` has the links that sheets count as items. A small board has too few, so it's padded with
+// links that Blue would lose by coloring.
+pub type Endgame { board: Links, span: Links, copies: List<Links>, playable: List<List<Bool>> }
+
+pub fn Endgame.new(rules: Rules) -> Endgame {
+  board = links.among(rules.dots)
+  last_level = board.count_ones().ceil_div(2)
+  span = board | ((u32(1) << (last_level - 1 + min_items)) - 1)
+  Endgame {
+    board,
+    span,
+    copies: in_item_order(rules.copies),
+    playable: find_playable(rules, last_level),
+  }
+}
+
+// Returns whether the pattern fits the board, and doesn't contain the figure.
+pub inline fn Endgame.is_playable(self, level: Int, pattern: Int) -> Bool {
+  @playable[level][pattern]
+}
+
+fn find_playable(rules: Rules, last_level: Int) -> List<List<Bool>> {
+  (board, shape) = (links.among(rules.dots), rules.figure.shape)
+  var playable = List.filled_by(
+    last_level + 1,
+    level => atlas.patterns(level).map(pattern => links.is_within(pattern, board)),
+  )
+  if shape.count_ones() > last_level { return playable }
+
+  playable[shape.count_ones()][atlas.locate(Position { red: shape }).0] = false
+  for level in shape.count_ones()..last_level {
+    for pattern in 0..playable[level].size {
+      if playable[level][pattern] { continue }
+      for step in atlas.steps(level, pattern) { playable[level + 1][step.target()] = false }
+    }
+  }
+
+  playable
+}
+
+// After Red's last move, Blue gets all the other links.
+pub fn Endgame.last_layer(self, goal: Goal) -> Layer {
+  level = @playable.size - 1
+  prospects = List.filled_by(@playable[level].size, pattern => {
+    if not @is_playable(level, pattern) { return Prospect.misses }
+    if goal is :at_least_a_draw { return Prospect.reaches }
+    blue = @board & ~atlas.patterns(level)[pattern]
+    is_drawn = @is_playable(blue.count_ones(), atlas.locate(Position { red: blue }).0)
+    if is_drawn { Prospect.misses } else { Prospect.reaches }
+  })
+
+  Layer { goal, level, span: @span, prospects }
+}
+
+const batch_count = 32
+
+// Returns the layer in which Red has one link fewer, for the same goal.
+pub fn Endgame.layer_before(self, later: Layer) -> Layer {
+  level = later.level - 1
+  count = @playable[level].size
+  rows = sheet.row_count(@span.count_ones() - level)
+  var prospects = List.filled(count, Prospect.misses)
+  prospects.parallel_chunks(count.ceil_div(batch_count), (first, edit batch) => {
+    var desk = Desk { rows: List.filled(rows, blank), spare: List.filled(rows, blank), parts: [] }
+    for i in 0..batch.size {
+      if @is_playable(level, first + i) { batch[i] = @prospect(first + i, later, edit desk) }
+    }
+  })
+
+  Layer { goal: later.goal, level, span: @span, prospects }
+}
+
+// Scratch space, which is reused from one pattern to the next.
+data Desk { rows: List<Row>, spare: List<Row>, parts: List<Items> }
+
+simd fn Endgame.prospect(self, pattern: Int, later: Layer, edit desk: Desk) -> Prospect {
+  level = later.level - 1
+  red = atlas.patterns(level)[pattern]
+  others = @span & ~red
+
+  // First mark the positions after Blue's move. Red is content if Blue has lost by it...
+  @list_blues_losses(red, edit desk.parts)
+  sheet.mark_containing(edit desk.rows, level, desk.parts, edit desk.spare)
+
+  // ...or has left Red a move that reaches the goal.
+  var sure_moves: Links = 0
+  links.for_each(@board & ~red, link => {
+    step = atlas.step(level, pattern, link)
+    match later.prospects[step.target()] {
+      :misses => {}
+      :reaches => sure_moves |= links.only(link)
+      :depends(packed) => {
+        goals = @items_before(step, others, @span & ~atlas.patterns(later.level)[step.target()])
+        half = desk.rows.size / 2
+        shuffle.merge(
+          packed,
+          level,
+          goals,
+          item_of(link, others),
+          edit desk.rows,
+          edit desk.spare[..half],
+        )
+      }
+    }
+  })
+
+  if sure_moves != 0 {
+    sheet.mark_lacking(edit desk.rows, level, as_items(sure_moves, others))
+  }
+
+  var packed = List.filled(packing.slot_count(others.count_ones()), blank)
+  match packing.pack_shrunk(desk.rows, level, edit packed) {
+    :no_sets => :misses
+    :all_sets => :reaches
+    :some_sets => :depends(packed)
+  }
+}
+
+// Lists the sets of items that Blue mustn't complete, on getting as many links as Red has.
+simd fn Endgame.list_blues_losses(self, red: Links, edit parts: List<Items>) {
+  gaps = as_items(every_link & (red | ~@span), every_link)
+  parts.clear()
+  links.for_each(@span & ~@board, padding => parts.push(as_items(links.only(padding), every_link)))
+  if @copies[0].count_ones() <= red.count_ones() {
+    for placed in @copies {
+      if placed & gaps == 0 { parts.push(placed) }
+    }
+  }
+
+  // This is `as_items` for all of them at once. It closes the gap that each red link leaves.
+  links.for_each(gaps, gap => {
+    below = (u32(1) << (~gaps & (links.only(gap) - 1)).count_ones()) - 1
+    for edit part in parts { part = (part & below) | ((part >> 1) & ~below) }
+  })
+}
+
+// Returns, for each item of the pattern that the step leads to, which item it was before.
+inline fn Endgame.items_before(self, step: Step, others: Links, later_others: Links) -> Goals {
+  renaming = step.renaming()
+  var goals = [u8(0xff); 32]
+  links.for_each(others, link => {
+    renamed = if links.has(@board, link) { Int(renaming[link]) } else { link }
+    goals[if links.has(later_others, renamed) { item_of(renamed, later_others) } else { 31 }] =
+      u8(item_of(link, others))
+  })
+
+  goals[31] = 0xff
+  goals
+}
+
+const every_link = links.among(max_dots)
+
+simd fn in_item_order(sets: [Links]) -> List<Items> {
+  var ordered = List.filled(sets.size, u32(0))
+  for link in 0..max_links {
+    item = u32(1) << item_of(link, every_link)
+    for i in 0..sets.size {
+      ordered[i] |= if links.has(sets[i], link) { item } else { 0 }
+    }
+  }
+
+  ordered
+}
