@@ -14,10 +14,7 @@ fn expect_plain_verdicts(rules: Rules, goal: Goal, layer_count: Int, edit rng: r
       if moves.size < played { continue }
       position = replay(rules, moves).position
       (pattern, blue) = atlas.locate(position)
-      expect layer.red_reaches(pattern, blue) == match plain.verdict(position) {
-        :win_for(winner) => winner is :red
-        :draw => goal is :at_least_a_draw
-      }
+      expect layer.red_reaches(pattern, blue) == plain.red_reaches(position, goal)
     }
   }
 }

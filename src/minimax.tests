@@ -2,6 +2,7 @@ import ./game { Rules }
 import ./links { Links }
 import ./position { Position }
 import ./solver { Verdict }
+import ./verdicts { Goal }
 
 // The plain version tries every move, and knows nothing of keys, hazards or goals. Its score is 1
 // if Red wins, -1 if Blue does, and 0 for a draw.
@@ -32,4 +33,8 @@ pub fn Minimax.verdict(edit self, position: Position) -> Verdict {
   } else {
     :win_for(if score > 0 { :red } else { :blue })
   }
+}
+
+pub fn Minimax.red_reaches(edit self, position: Position, goal: Goal) -> Bool {
+  @score(position.red, position.blue) >= if goal is :win { 1 } else { 0 }
 }
