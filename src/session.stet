@@ -19,7 +19,7 @@ table is_computer(computer: Computer, player: Player) -> Bool {
 const instructions = "Type a link such as AB, or hint, or quit."
 
 pub fn play(take game: Game, computer: Computer, style: Style) {
-  var solver = Solver.new(game.rules), input = io.stdin()
+  var solver = Solver.new(game.rules, :whole_game), input = io.stdin()
   say(display.heading(game.rules))
   if game.ending is none {
     say("With perfect play, {display.verdict(solver.verdict(game))}.")

@@ -1,4 +1,6 @@
 // Solves a game by a depth-first search, which looks at each position once under any of its names.
+// While many links are free, it takes each move's result from the book instead.
+import ./book { Book, Scope }
 import ./counting
 import ./game { Game, Rules }
 import ./labeling { Key }
@@ -12,9 +14,11 @@ import ./verdicts { Goal, Table }
 pub type Verdict = win_for(Player) | draw
 
 // The table holds only for these rules, and grows as questions are asked.
-pub type Solver { rules: Rules, solved: Table }
+pub type Solver { rules: Rules, solved: Table, book: Book }
 
-pub fn Solver.new(take rules: Rules) -> Solver { Solver { rules, solved: Table.new() } }
+pub fn Solver.new(take rules: Rules, scope: Scope = :one_position) -> Solver {
+  Solver { rules, solved: Table.new(), book: Book.new(scope) }
+}
 
 pub fn Solver.table_size(self) -> Size { @solved.size }
 
@@ -32,11 +36,9 @@ pub fn Solver.verdict(edit self, game: Game) -> Verdict {
   key = labeling.key(game.position)
   mover = game.position.mover()
   var deeper = scratch_outlooks()
-  if not reaches(edit @solved, outlook, key, :at_least_a_draw, edit deeper) {
-    return :win_for(mover.other())
-  }
+  if not @reaches(outlook, key, :at_least_a_draw, edit deeper) { return :win_for(mover.other()) }
 
-  if reaches(edit @solved, outlook, key, :win, edit deeper) { :win_for(mover) } else { :draw }
+  if @reaches(outlook, key, :win, edit deeper) { :win_for(mover) } else { :draw }
 }
 
 // Returns a move that keeps the verdict. A player who is lost still plays a safe link while there
@@ -56,44 +58,52 @@ pub fn Solver.best_move(edit self, game: Game) -> Link {
   }
 
   var deeper = scratch_outlooks()
-  find_move(edit @solved, outlook, goal, edit deeper) else panic("no move keeps the verdict")
+  @find_move(outlook, goal, edit deeper) else panic("no move keeps the verdict")
 }
 
 // One for each level of the search.
 fn scratch_outlooks() -> List<Outlook> { List.filled(max_links, Outlook {}) }
 
-// Returns whether the player to move can force the goal.
-fn reaches(
-  edit solved: Table,
+// Returns whether the player to move can force the goal. The position that was asked about doesn't
+// use the book itself, so that its moves are tried in order of cost, whichever way they're solved.
+fn Solver.reaches(
+  edit self,
   outlook: Outlook,
   key: Key,
   goal: Goal,
   edit deeper: [Outlook],
+  uses_book: Bool = false,
 ) -> Bool {
-  if solved.reaches(key, goal) is some(known) { return known }
+  if @solved.reaches(key, goal) is some(known) { return known }
 
   // Counting is cheap to repeat, so its answers aren't stored. It always settles a full board.
   if counting.reaches(outlook, goal) is some(counted) { return counted }
 
-  is_reached = find_move(edit solved, outlook, goal, edit deeper) is not none
-  solved.record(key, goal, is_reached)
+  from_book = if uses_book {
+    @book.reaches(@rules, outlook.position, goal, edit @solved)
+  } else {
+    none
+  }
+
+  is_reached = from_book else (@find_move(outlook, goal, edit deeper) is not none)
+  @solved.record(key, goal, is_reached)
   is_reached
 }
 
 // Returns a move that forces the goal, if there is one.
-fn find_move(edit solved: Table, outlook: Outlook, goal: Goal, edit deeper: [Outlook]) -> Link? {
+fn Solver.find_move(edit self, outlook: Outlook, goal: Goal, edit deeper: [Outlook]) -> Link? {
   // Labeling every move first gives the table's slots time to arrive.
   var keys = [u64(0); max_links]
   links.for_each(outlook.mover.safe, link => {
     keys[link] = labeling.key(outlook.position.after(link))
-    solved.prefetch(keys[link])
+    @solved.prefetch(keys[link])
   })
 
   // A move that's already known to work saves searching any.
   reply_goal = goal.for_opponent()
   var untried: Links = 0, known_move: Link? = none
   links.for_each(outlook.mover.safe, link => {
-    match solved.reaches(keys[link], reply_goal) {
+    match @solved.reaches(keys[link], reply_goal) {
       none => untried |= links.only(link)
       some(false) => known_move = link
       some(true) => {}
@@ -107,7 +117,9 @@ fn find_move(edit solved: Table, outlook: Outlook, goal: Goal, edit deeper: [Out
     link = ordering.cheapest(untried, costs)
     untried &= ~links.only(link)
     deeper[0].follow(outlook, link)
-    if not reaches(edit solved, deeper[0], keys[link], reply_goal, edit deeper[1..]) { return link }
+    if not @reaches(deeper[0], keys[link], reply_goal, edit deeper[1..], uses_book: true) {
+      return link
+    }
   }
 
   none

@@ -1,0 +1,57 @@
+// Decides which layers of the endgame are worth solving, and keeps them for later questions.
+import ./endgame { Endgame }
+import ./game { Rules }
+import ./opening { Opening }
+import ./position { Position }
+import ./verdicts { Goal, Table }
+
+// Whether questions will stay near the first position, or follow a game to its end.
+pub type Scope = one_position | whole_game
+
+// These were found by timing, and don't affect any verdict.
+const min_free_links = 15  // With fewer, a search to the end is quicker than solving layers.
+const searched_moves = 6   // Searching about this many moves costs as much as one more layer.
+const later_layer_gap = 3
+
+// For each of Red's goals, earlier layers come first.
+pub type Book { scope: Scope, endgame: Endgame?, openings: List<Opening> }
+
+pub fn Book.new(scope: Scope) -> Book { Book { scope, endgame: none, openings: [] } }
+
+// Returns whether the player to move can force the goal, or none if it's better to search.
+pub fn Book.reaches(
+  edit self,
+  rules: Rules,
+  position: Position,
+  goal: Goal,
+  edit solved: Table,
+) -> Bool? {
+  is_reds_turn = position.mover() is :red
+  reds_goal = if is_reds_turn { goal } else { goal.for_opponent() }
+  index = @openings.find_where(kept => kept.layer.goal == reds_goal and kept.covers(position))
+    else try @add_opening(rules, position, reds_goal)
+
+  endgame = @endgame else panic("an opening was made without an endgame")
+  @openings[index].red_reaches(position, rules, endgame, edit solved) == is_reds_turn
+}
+
+// Returns its index, or none if the position doesn't need one.
+fn Book.add_opening(edit self, rules: Rules, position: Position, reds_goal: Goal) -> Int? {
+  if rules.free_links(position).count_ones() < min_free_links { return none }
+
+  // Sheets double in size with each earlier level, while the opening has ever fewer positions.
+  level = max(rules.dots - 2, (position.colored().count_ones() + searched_moves + 1) / 2)
+  index = @openings.size
+  endgame = @endgame.take() else Endgame.new(rules)
+  var layer = endgame.last_layer(reds_goal)
+  while layer.level > level {
+    later = replace(edit layer, endgame.layer_before(layer))
+    if @scope is :whole_game and later.level == level + later_layer_gap {
+      @openings.push(Opening.new(later))
+    }
+  }
+
+  @openings.insert(index, Opening.new(layer))
+  @endgame = endgame
+  index
+}
