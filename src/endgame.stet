@@ -3,6 +3,7 @@
 // Red's links are one of the atlas's patterns. Each pattern has a sheet whose items are the other
 // links, with a bit for each set of them that Blue could have. So Blue's moves stay within a sheet,
 // and each of Red's moves is one renumbering of the next pattern's sheet.
+import masks
 import ./atlas { LinkMap, Step }
 import ./game { Rules }
 import ./links { Link, Links, max_dots, max_links }
@@ -147,7 +148,8 @@ simd fn Endgame.prospect(self, pattern: Int, later: Layer, edit desk: Desk) -> P
   others = @span & ~red
 
   // First mark the positions after Blue's move. Red is content if Blue has lost by it...
-  @list_blues_losses(red, edit desk.parts)
+  desk.parts.clear()
+  if not @inherits_blues_losses(level, pattern) { @list_blues_losses(red, edit desk.parts) }
   sheet.mark_containing(edit desk.rows, level, desk.parts, edit desk.spare)
 
   // ...or has left Red a move that reaches the goal.
@@ -184,22 +186,41 @@ simd fn Endgame.prospect(self, pattern: Int, later: Layer, edit desk: Desk) -> P
   }
 }
 
+// Every sheet marks the sets that contain the figure. So if Red has more safe moves than Blue can
+// have taken, each such set gets its mark from the sheet that one of those moves leads to.
+inline fn Endgame.inherits_blues_losses(self, level: Int, pattern: Int) -> Bool {
+  @span == @board
+    and atlas.steps(level, pattern).count(step => @is_playable(level + 1, step.target())) > level
+}
+
 // Lists the sets of items that Blue mustn't complete, on getting as many links as Red has.
 simd fn Endgame.list_blues_losses(self, red: Links, edit parts: List<Items>) {
   gaps = as_items(every_link & (red | ~@span), every_link)
-  parts.clear()
   links.for_each(@span & ~@board, padding => parts.push(as_items(links.only(padding), every_link)))
-  if @copies[0].count_ones() <= red.count_ones() {
-    for placed in @copies {
-      if placed & gaps == 0 { parts.push(placed) }
-    }
-  }
+  if @copies[0].count_ones() <= red.count_ones() { list_avoiding(@copies, gaps, edit parts) }
 
   // This is `as_items` for all of them at once. It closes the gap that each red link leaves.
   links.for_each(gaps, gap => {
     below = (u32(1) << (~gaps & (links.only(gap) - 1)).count_ones()) - 1
     for edit part in parts { part = (part & below) | ((part >> 1) & ~below) }
   })
+}
+
+// Few sets pass, so it tests 64 at a time.
+inline fn list_avoiding(sets: [Items], avoided: Items, edit found: List<Items>) {
+  whole = sets.size - sets.size % 64
+  for start in 0..whole by 64 {
+    block = sets[start..start + 64]
+    var passed = masks.bitmask_x64(k => block[k] & avoided == 0)
+    while passed != 0 {
+      found.push(block[masks.first_set_bit(passed)])
+      passed = masks.clear_first_set_bit(passed)
+    }
+  }
+
+  for set in sets[whole..] {
+    if set & avoided == 0 { found.push(set) }
+  }
 }
 
 // Returns, for each item of the pattern that the step leads to, which item it was before.

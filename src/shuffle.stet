@@ -36,6 +36,9 @@ pub simd fn merge(
 ) {
   require rows.size == 2 * spare.size
 
+  // The first pass reads the slots out of order, which the processor does not foresee.
+  for slot in 0..packed.size { packed.prefetch(slot) }
+
   items: ItemCount = spare.size.trailing_zeros() + row_items
   slots = packing.slots(items)
   var progress = Progress.new(goals, items, extra)
