@@ -3,10 +3,11 @@ import ./endgame { Endgame }
 import ./game { Rules }
 import ./opening { Opening }
 import ./position { Position }
+import ./sheet { Row, blank }
 import ./verdicts { Goal, Table }
 
-// Whether questions will stay near the first position, or follow a game to its end.
-pub type Scope = one_position | whole_game
+// What will be asked about, which says what's worth keeping.
+pub type Scope = one_position | every_move | whole_game
 
 // These were found by timing, and don't affect any verdict.
 const min_free_links = 15  // With fewer, a search to the end is quicker than solving layers.
@@ -41,13 +42,23 @@ fn Book.add_opening(edit self, rules: Rules, position: Position, reds_goal: Goal
 
   // Sheets double in size with each earlier level, while the opening has ever fewer positions.
   level = max(rules.dots - 2, (position.colored().count_ones() + searched_moves + 1) / 2)
-  index = @openings.size
   endgame = @endgame.take() else Endgame.new(rules)
+
+  // A position's two goals are settled one after the other.
+  var space = List<Row>()
+  if @scope is :one_position and @openings.pop() is some(finished) { space = finished.into_space() }
+
+  // Layers take turns in two buffers, since fresh memory is slow. What isn't touched costs nothing.
+  index = @openings.size
   var layer = endgame.last_layer(reds_goal)
+  largest = List.filled_by(layer.level - level, n => endgame.layer_size(level + n)).max() else 0
   while layer.level > level {
-    later = replace(edit layer, endgame.layer_before(layer))
+    if space.size < largest { space = List.filled(largest, blank) }
+    later = replace(edit layer, endgame.layer_before(layer, replace(edit space, [])))
     if @scope is :whole_game and later.level == level + later_layer_gap {
       @openings.push(Opening.new(later))
+    } else {
+      space = later.into_space()
     }
   }
 

@@ -21,5 +21,5 @@ test "a late position is left to the search, unless a layer was kept for it" {
   expect ask(edit book, late, :win) is none
 
   _ = ask(edit book, "", :win)
-  expect (ask(edit book, late, :win) is none) == (scope is :one_position)
+  expect (ask(edit book, late, :win) is none) == (scope is not :whole_game)
 }

@@ -4,10 +4,11 @@
 // links, with a bit for each set of them that Blue could have. So Blue's moves stay within a sheet,
 // and each of Red's moves is one renumbering of the next pattern's sheet.
 import masks
+import parallel
 import ./atlas { LinkMap, Step }
 import ./game { Rules }
 import ./links { Link, Links, max_dots, max_links }
-import ./packing
+import ./packing { Extent }
 import ./position { Position }
 import ./sheet { ItemCount, Items, Row, blank, min_items }
 import ./shuffle { Goals }
@@ -15,7 +16,7 @@ import ./verdicts { Goal }
 
 // Whether Red can force the goal, having just made a pattern. A sheet marks the sets of Blue's
 // links against which Red can.
-type Prospect = misses | reaches | depends(packed: List<Row>)
+type Prospect = misses | reaches | depends(start: Size)
 
 // Every position in which Red has `level` links and Blue is to move, by Red's pattern.
 pub type Layer {
@@ -23,16 +24,23 @@ pub type Layer {
   pub readonly level: Int,
   span: Links,
   prospects: List<Prospect>,
+  sheets: List<Row> = [],
+  sheet_size: Size = 0,
 }
+
+inline fn Layer.sheet_at(self, start: Size) -> [Row] { @sheets[start..start + @sheet_size] }
+
+// Gives up the layer's memory, for another to use.
+pub fn Layer.into_space(take self) -> List<Row> { take @sheets }
 
 // Blue's links go by the pattern's names, and mustn't complete the figure.
 pub inline fn Layer.red_reaches(self, pattern: Int, blue: Links) -> Bool {
   match @prospects[pattern] {
     :misses => false
     :reaches => true
-    :depends(packed) => {
+    :depends(start) => {
       others = @span & ~atlas.patterns(@level)[pattern]
-      packing.is_marked(packed, others.count_ones(), as_items(blue, others))
+      packing.is_marked(@sheet_at(start), others.count_ones(), as_items(blue, others))
     }
   }
 }
@@ -121,28 +129,64 @@ pub fn Endgame.last_layer(self, goal: Goal) -> Layer {
   Layer { goal, level, span: @span, prospects }
 }
 
-const batch_count = 32
+fn Endgame.sheet_size(self, level: Int) -> Size { packing.slot_count(@span.count_ones() - level) }
 
-// Returns the layer in which Red has one link fewer, for the same goal.
-pub fn Endgame.layer_before(self, later: Layer) -> Layer {
+// Returns how many rows that level's layer takes.
+pub fn Endgame.layer_size(self, level: Int) -> Size {
+  @playable[level].count(is_playable => is_playable) * @sheet_size(level)
+}
+
+const max_batches = 32
+
+// Returns the layer in which Red has one link fewer, for the same goal. Its sheets go in `space`.
+pub fn Endgame.layer_before(self, later: Layer, take space: List<Row> = []) -> Layer {
   level = later.level - 1
-  count = @playable[level].size
-  rows = sheet.row_count(@span.count_ones() - level)
-  var prospects = List.filled(count, Prospect.misses)
-  prospects.parallel_chunks(count.ceil_div(batch_count), (first, edit batch) => {
-    var desk = Desk { rows: List.filled(rows, blank), spare: List.filled(rows, blank), parts: [] }
-    for i in 0..batch.size {
-      if @is_playable(level, first + i) { batch[i] = @prospect(first + i, later, edit desk) }
-    }
-  })
+  sheet_size = @sheet_size(level)
+  patterns = List.filled_by(@playable[level].size, n => n).filter(n => @is_playable(level, n))
+  space.grow_to(@layer_size(level), blank)
 
-  Layer { goal: later.goal, level, span: @span, prospects }
+  batches = patterns.size.clamp(1, max_batches)
+  firsts = List.filled_by(batches + 1, batch => batch * patterns.size / batches)
+  extents = parallel.map_parts(
+    edit space[..patterns.size * sheet_size],
+    firsts.map(first => first * sheet_size),
+    (n, edit sheets) => @solve_batch(patterns[firsts[n]..firsts[n + 1]], later, edit sheets),
+  )
+
+  var prospects = List.filled(@playable[level].size, Prospect.misses)
+  for i, extent in extents.flatten() {
+    prospects[patterns[i]] = match extent {
+      :no_sets => :misses
+      :all_sets => :reaches
+      :some_sets => :depends(i * sheet_size)
+    }
+  }
+
+  Layer { goal: later.goal, level, span: @span, prospects, sheets: space, sheet_size }
+}
+
+fn Endgame.solve_batch(self, patterns: [Int], later: Layer, edit sheets: [Row]) -> List<Extent> {
+  level = later.level - 1
+  (rows, size) = (sheet.row_count(@span.count_ones() - level), @sheet_size(level))
+  var desk = Desk { rows: List.filled(rows, blank), spare: List.filled(rows / 2, blank), parts: [] }
+  var extents = List<Extent>()
+  for i, pattern in patterns {
+    extents.push(@solve(pattern, later, edit desk, edit sheets[i * size..(i + 1) * size]))
+  }
+
+  extents
 }
 
 // Scratch space, which is reused from one pattern to the next.
 data Desk { rows: List<Row>, spare: List<Row>, parts: List<Items> }
 
-simd fn Endgame.prospect(self, pattern: Int, later: Layer, edit desk: Desk) -> Prospect {
+simd fn Endgame.solve(
+  self,
+  pattern: Int,
+  later: Layer,
+  edit desk: Desk,
+  edit packed: [Row],
+) -> Extent {
   level = later.level - 1
   red = atlas.patterns(level)[pattern]
   others = @span & ~red
@@ -159,11 +203,11 @@ simd fn Endgame.prospect(self, pattern: Int, later: Layer, edit desk: Desk) -> P
     match later.prospects[step.target()] {
       :misses => {}
       :reaches => sure_moves |= links.only(link)
-      :depends(packed) => {
+      :depends(start) => {
         goals = @items_before(step, others, @span & ~atlas.patterns(later.level)[step.target()])
         half = desk.rows.size / 2
         shuffle.merge(
-          packed,
+          later.sheet_at(start),
           level,
           goals,
           item_of(link, others),
@@ -178,12 +222,7 @@ simd fn Endgame.prospect(self, pattern: Int, later: Layer, edit desk: Desk) -> P
     sheet.mark_lacking(edit desk.rows, level, as_items(sure_moves, others))
   }
 
-  var packed = List.filled(packing.slot_count(others.count_ones()), blank)
-  match packing.pack_shrunk(desk.rows, level, edit packed) {
-    :no_sets => :misses
-    :all_sets => :reaches
-    :some_sets => :depends(packed)
-  }
+  packing.pack_shrunk(desk.rows, level, edit packed)
 }
 
 // Every sheet marks the sets that contain the figure. So if Red has more safe moves than Blue can

@@ -5,6 +5,7 @@ import ./game { Rules }
 import ./labeling
 import ./links { Link, Links }
 import ./position { Position }
+import ./sheet { Row }
 import ./verdicts { Table }
 
 // `habits` has an item for each of Red's patterns, at each level before the layer's.
@@ -18,6 +19,8 @@ pub fn Opening.new(take layer: Layer) -> Opening {
   habits = List.filled_by(layer.level, level => List.filled(atlas.patterns(level).size, Habits {}))
   Opening { layer, habits }
 }
+
+pub fn Opening.into_space(take self) -> List<Row> { (take @layer).into_space() }
 
 pub fn Opening.covers(self, position: Position) -> Bool {
   position.colored().count_ones() < 2 * @layer.level

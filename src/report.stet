@@ -12,7 +12,7 @@ pub fn solution(game: Game, lists_every_move: Bool, style: Style) -> Text {
     return "{report}{display.announcement(game.rules, ending)}\n"
   }
 
-  var solver = Solver.new(game.rules)
+  var solver = Solver.new(game.rules, if lists_every_move { :every_move } else { :one_position })
   mover = game.position.mover()
   report.add("{mover.title} to move. With perfect play, {display.verdict(solver.verdict(game))}.\n")
   report.add("A best move: {links.name(solver.best_move(game))}\n")

@@ -68,14 +68,13 @@ pub inline fn having(part: Items) -> Row {
 }
 
 // Marks just the sets that contain one of the parts. It overwrites `spare`.
-pub simd fn mark_containing(edit rows: [Row], size: Int, parts: [Items], edit spare: [Row]) {
-  require spare.size == rows.size
-
+pub simd fn mark_containing(edit rows: [Row], size: Int, parts: [Items], edit spare: List<Row>) {
   for edit row in rows { row = blank }
   if parts.is_empty() { return }
 
   // The parts that need item 0 are kept apart, since they count only for the sets that have it.
-  for edit row in spare { row = blank }
+  spare.clear()
+  spare.grow_to(rows.size, blank)
   for part in parts {
     at = Int(part >> row_items)
     marks = having(part)

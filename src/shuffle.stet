@@ -5,7 +5,6 @@
 // shuffle. Any other move is a trade between a place within the row and one that chooses the row,
 // like a step of transposing a matrix. A pass makes three or four trades in registers, and three or
 // four passes are nearly always enough.
-import hint
 import masks { Lane32 }
 import ./packing
 import ./sheet { ItemCount, Row, blank, both, either, full, row_by, row_items, without }
@@ -298,7 +297,6 @@ simd fn unpack_by_bits(
 ) {
   require slots.size == rows.size
 
-  hint.no_inline()
   sheet.for_each_group(rows.size, offset(trades.strides, 15), base => {
     group = bits_traded(trades, base, size, at => packed[Int(slots[at])])
     for i in 0..16 { rows[base | offset(trades.strides, i)] = group[i] }
@@ -306,7 +304,6 @@ simd fn unpack_by_bits(
 }
 
 simd fn trade_bits(edit rows: [Row], size: Int, trades: BitTrades) {
-  hint.no_inline()
   sheet.for_each_group(rows.size, offset(trades.strides, 15), base => {
     group = bits_traded(trades, base, size, at => rows[at])
     for i in 0..16 { rows[base | offset(trades.strides, i)] = group[i] }
