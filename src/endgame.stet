@@ -45,6 +45,23 @@ pub inline fn Layer.red_reaches(self, pattern: Int, blue: Links) -> Bool {
   }
 }
 
+// Asks the same about the position after one of Red's steps, with the renaming worked out once.
+// `items` has the item that each link becomes.
+pub type Probe { prospect: Prospect, items: LinkMap }
+
+pub simd fn Layer.probe(self, step: Step) -> Probe {
+  others = @span & ~atlas.patterns(@level)[step.target()]
+  var items = step.renaming()
+  for link in 0..max_links { items[link] = u8(item_of(items[link], others)) }
+  Probe { prospect: @prospects[step.target()], items }
+}
+
+// Blue's links go by their names before the step.
+pub inline fn Layer.red_reaches_by(self, probe: Probe, blue: Links) -> Bool {
+  :depends(start) = probe.prospect else return probe.prospect is :reaches
+  packing.is_marked(@sheet_at(start), @span.count_ones() - @level, atlas.rename(blue, probe.items))
+}
+
 // The order in which links become items. Any order gives the same answers. This one was found by a
 // search over the whole atlas, for the fewest passes in `shuffle.merge`.
 const item_order =

@@ -1,6 +1,6 @@
 // Searches the few moves that lead up to a solved layer of the endgame.
 import ./atlas
-import ./endgame { Endgame, Layer }
+import ./endgame { Endgame, Layer, Probe }
 import ./game { Rules }
 import ./labeling
 import ./links { Link, Links }
@@ -12,8 +12,9 @@ import ./verdicts { Table }
 pub type Opening { pub readonly layer: Layer, habits: List<List<Habits>> }
 
 // Each player's moves, with those that have worked most often first. They're listed on first use.
-data Habits { red: List<Move> = [], blue: List<Move> = [] }
-data Move { link: u8, successes: u32 = 0 }
+// If Red's moves lead into the layer, each has a probe, at its first place in the list.
+data Habits { red: List<Move> = [], blue: List<Move> = [], probes: List<Probe> = [] }
+data Move { link: u8, first_place: u8, successes: u32 = 0 }
 
 pub fn Opening.new(take layer: Layer) -> Opening {
   habits = List.filled_by(layer.level, level => List.filled(atlas.patterns(level).size, Habits {}))
@@ -63,7 +64,9 @@ inline fn Search.red_to_move(
   edit solved: Table,
 ) -> Bool {
   // One move from the layer, trying the moves is quicker than labeling.
-  if spot.level + 1 == @layer.level { return @try_red_moves(spot, edit habits, edit solved) }
+  if spot.level + 1 == @layer.level {
+    return @try_last_moves(spot, edit habits[spot.level][spot.pattern])
+  }
 
   key = spot.key()
   if solved.reaches(key, @layer.goal) is some(known) { return known }
@@ -94,11 +97,7 @@ simd fn Search.try_red_moves(
   edit solved: Table,
 ) -> Bool {
   Spot { level, pattern, blue } = spot
-  if habits[level][pattern].red.is_empty() {
-    habits[level][pattern].red = moves_among(links.among(@rules.dots) & ~spot.red()).filter(
-      move => @endgame.is_playable(level + 1, atlas.step(level, pattern, move.link).target())
-    )
-  }
+  if habits[level][pattern].red.is_empty() { habits[level][pattern].red = @red_moves(spot) }
 
   for index in 0..habits[level][pattern].red.size {
     link: Link = habits[level][pattern].red[index].link
@@ -117,6 +116,31 @@ simd fn Search.try_red_moves(
   }
 
   false
+}
+
+inline fn Search.try_last_moves(self, spot: Spot, edit habits: Habits) -> Bool {
+  if habits.red.is_empty() {
+    habits.red = @red_moves(spot)
+    habits.probes =
+      habits.red.map(move => @layer.probe(atlas.step(spot.level, spot.pattern, move.link)))
+  }
+
+  index = habits.red.find_where(
+    move => not links.has(spot.blue, move.link)
+      and @layer.red_reaches_by(habits.probes[move.first_place], spot.blue)
+  ) else return false
+  promote(edit habits.red, index)
+  true
+}
+
+fn Search.red_moves(self, spot: Spot) -> List<Move> {
+  var safe: Links = 0
+  links.for_each(links.among(@rules.dots) & ~spot.red(), link => {
+    target = atlas.step(spot.level, spot.pattern, link).target()
+    if @endgame.is_playable(spot.level + 1, target) { safe |= links.only(link) }
+  })
+
+  moves_among(safe)
 }
 
 simd fn Search.try_blue_moves(
@@ -157,7 +181,7 @@ inline fn completing(rules: Rules, own: Links) -> Links {
 
 fn moves_among(choices: Links) -> List<Move> {
   var moves = List<Move>()
-  links.for_each(choices, link => moves.push(Move { link: u8(link) }))
+  links.for_each(choices, link => moves.push(Move { link: u8(link), first_place: u8(moves.size) }))
   moves
 }
 
