@@ -50,7 +50,7 @@ pub fn Figure.copies(self, dots: DotCount) -> List<Links> {
   var found: List<Links> = [@shape], seen = Set.of([@shape]), next = 0
   while next < found.size {
     for dot in 1..max_dots {
-      swapped = swap_dots(found[next], dot - 1, dot)
+      swapped = swap_with_previous(found[next], dot)
       if not seen.has(swapped) {
         seen.add(swapped)
         found.push(swapped)
@@ -63,13 +63,25 @@ pub fn Figure.copies(self, dots: DotCount) -> List<Links> {
   found.filter(placed => links.is_within(placed, links.among(dots)))
 }
 
-fn swap_dots(set: Links, a: Dot, b: Dot) -> Links {
-  var swapped = set
-  for other in 0..max_dots {
-    if other == a or other == b { continue }
-    pair = links.only(links.between(a, other)) | links.only(links.between(b, other))
-    if (set & pair).count_ones() == 1 { swapped ^= pair }
-  }
+// For each dot, its links to the dots after it.
+const to_later_dots: List<Links> = List.filled_by(max_dots, dot => links_to_later(dot))
 
-  swapped
+fn links_to_later(dot: Dot) -> Links {
+  var set: Links = 0
+  for later in dot + 1..max_dots { set |= links.only(links.between(dot, later)) }
+  set
+}
+
+// The two dots' links to a later dot are next to each other in a mask, and their links to the
+// earlier dots are two runs that are side by side.
+inline fn swap_with_previous(set: Links, dot: Dot) -> Links {
+  previous = dot - 1
+  to_earlier = ((u32(1) << previous) - 1) << (previous * (previous - 1) / 2)
+  swap_bits(swap_bits(set, to_later_dots[dot] >> 1, 1), to_earlier, previous)
+}
+
+// Swaps each of the `lower` bits with the one that's `distance` above it.
+inline fn swap_bits(set: Links, lower: Links, distance: Int) -> Links {
+  differing = (set ^ (set >> distance)) & lower
+  set ^ differing ^ (differing << distance)
 }
