@@ -1,13 +1,18 @@
 #!/bin/sh
-# Runs the math circle's survey of eight dots through the built program, $PROGRAM. The answers are
+# Runs the math circle's survey of eight dots through the built program. The answers are
 # those that a search to the end of each game gave, before there were solved layers.
+# Usage: sh slow/survey.sh tmp/main
 set -eu
 
+program=$1
+out=$(mktemp)
+trap 'rm -f "$out"' EXIT
+
 expect_text() {
-  grep -qF -- "$1" out || { echo "$figure: expected '$1', but got: $(cat out)"; exit 1; }
+  grep -qF -- "$1" "$out" || { echo "$figure: expected '$1', but got: $(cat "$out")"; exit 1; }
 }
 
-ask() { "$PROGRAM" --dots 8 --figure "$figure" "$@" > out; }
+ask() { "$program" --dots 8 --figure "$figure" "$@" > "$out"; }
 
 # A whole game has to end as the computer said that it would.
 expect_result() {
@@ -35,4 +40,4 @@ done
 # The number of cores changes nothing.
 figure=tetrahedron
 ask play --computer both
-STET_CORES=1 "$PROGRAM" --dots 8 --figure "$figure" play --computer both | cmp - out
+STET_CORES=1 "$program" --dots 8 --figure "$figure" play --computer both | cmp - "$out"
