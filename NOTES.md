@@ -27,7 +27,10 @@
 - A link can be typed in either order and either case. In `play`, a bad move is asked for again.
 - A key depends only on the colored links, and not on the figure or on how many dots are unused.
   Swapping the two colors isn't a renaming.
-- The table is built afresh for each run, and nothing is saved.
+- The table is built afresh for each run, and nothing is saved. "Positions in the table" counts
+  those that were searched, and not those in the endgame's solved layers.
+- Among equally good moves, the computer's choice can depend on what it has searched in that run,
+  but never on the number of cores or on timing.
 - Quitting, or ending the input, announces no result and exits with 0. A bad option or starting
   move exits with 2, and a failure to read or write with 1.
 - Links are in color on a terminal, unless NO_COLOR is set.

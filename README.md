@@ -42,11 +42,26 @@ A position is two edge masks. Its key is those masks under a canonical labeling,
 src/labeling.stet finds by refining the dots into classes and breaking ties, in about 90 ns.
 src/solver.stet searches the game, and keeps what it learns in a table by key.
 
-| Solving on eight dots | Time | Memory |
+While more than 15 links are free, it doesn't search to the end. It first solves the endgame
+backward from the full board, on all cores, and then searches only the few moves that lead there.
+
+| In src/ | What it does |
+|-|-|
+| atlas.stet | Lists each pattern of Red's links once, by its canonical labeling, at build time |
+| sheet.stet, packing.stet | Hold one bit for each set of links that Blue could have beside a pattern |
+| shuffle.stet | Renames the links of a whole sheet, which is how Red's moves are followed |
+| endgame.stet | Solves a layer, which is all the patterns with one number of links, from the next |
+| opening.stet, book.stet | Search the moves before a layer, and choose which layers to solve and keep |
+
+| On eight dots, with four cores and AVX-512 | Time | Memory |
 |-|-|-|
-| triangle, square, path or claw | under 1 s | about 10 MB |
-| the other named figures | 3 to 7 s | up to 100 MB |
-| the slowest figure that we tried, AB,BC,CA,CD,DE,EF,FG,BH | 100 s | 400 MB |
+| solving path or claw | 2 ms | 6 MB |
+| solving the other named figures, except the tetrahedron | 10 to 20 ms | up to 17 MB |
+| solving a drawn game, such as the tetrahedron or AB,BC,CA,CD,DE,EF,FG,BH | 35 to 45 ms | up to 19 MB |
+| a whole game of the hexagon or the tetrahedron | 25 to 40 ms | up to 36 MB |
+
+It takes about 2.5 times as long on one core, and likewise with only AVX2. Use `stet build`, since a
+development build has no vector code and is far slower.
 
 ## How sure it is
 **Proved,** for the referee in src/game.stet, given its list of the places where the figure fits:
@@ -65,10 +80,13 @@ Finding those places, the small helpers that read a mask, and printing the figur
 - The reported winner is right whatever the dots are called, and the computer never gives up a win
   or a draw. It agrees with a plain search in every position of every figure on up to six dots, of
   the named figures and two wider ones on seven, and of the triangle, path and claw on eight. Other
-  figures of up to six dots are compared on the larger boards only in random endgames, and a figure
-  that uses all eight dots isn't compared at all.
+  figures of up to six dots, and one that uses all eight, are compared on the larger boards only in
+  random endgames.
+- On eight dots, the solved layers agree with the search alone through the second half of random
+  games, for 14 figures. Another 14 get the winners that a search to the end gave.
 
-The longest of those runs are in slow/. Build each .stet file there as a program, and run it.
+The longest of those runs are in slow/. Build each .stet file there as a program, and run it. Pass
+each .sh file the built `avoid`.
 
 **Checked at run time:** if the computer can't find a move that keeps its verdict, or the referee
 refuses its move, the program stops with an error.

@@ -1,5 +1,5 @@
 #!/bin/sh
-# Plays out the hardest games on eight dots, which takes a minute or two.
+# Plays out the hardest games on eight dots.
 # Usage: sh slow/largest.sh tmp/main
 set -eu
 
