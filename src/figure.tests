@@ -1,5 +1,7 @@
+import random
 import ./position { Position }
-import ./renaming { is_renaming }
+import ./renaming { for_each_naming, is_renaming, rename_links }
+import ./samples { random_rules }
 
 fn figure(text: Str) -> Figure { Figure.parse(text) else panic("not a figure") }
 
@@ -32,6 +34,25 @@ test "the copies are just the sets of links that are renamings of the figure" (s
   }
 
   expect copies.sorted() == expected
+}
+
+test "on any board, the copies are what the renamings make of the figure" (
+  dots: DotCount,
+  seed: u64,
+) {
+  set_time_limit(120s)
+  var rng = random.new(seed), expected = Set<Links>()
+  drawn = random_rules(max_dots, edit rng).figure
+  for_each_naming(names => {
+    placed = rename_links(drawn.shape, names)
+    if placed <= links.among(dots) { expected.add(placed) }
+  })
+
+  expect drawn.copies(dots).sorted() == expected.keys().sorted()
+}
+
+test "a figure with no symmetry has a copy for each of the 8! renamings" {
+  expect count_copies("AB,BC,CD,DE,EF,FG,CH", 8) == 40_320
 }
 
 test "a figure can be named or drawn" {

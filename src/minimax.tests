@@ -4,37 +4,40 @@ import ./position { Position }
 import ./solver { Verdict }
 import ./verdicts { Goal }
 
-// The plain version tries every move, and knows nothing of keys, hazards or goals. Its score is 1
-// if Red wins, -1 if Blue does, and 0 for a draw.
-pub data Minimax { rules: Rules, scores: Map<(Links, Links), Int> = Map() }
+// The plain version tries the moves in order until one works. It knows nothing of keys, counting or
+// layers, and asks everything from Red's side.
+pub data Minimax { rules: Rules, known: Map<(Links, Links, Goal), Bool> = Map() }
 
-fn Minimax.score(edit self, red: Links, blue: Links) -> Int {
-  if @scores.get((red, blue)) is some(known) { return known }
-  if @rules.copies.any(placed => placed & red == placed) { return -1 }
-  if @rules.copies.any(placed => placed & blue == placed) { return 1 }
+fn Minimax.search(edit self, red: Links, blue: Links, goal: Goal, copies: [Links]) -> Bool {
+  if @known.get((red, blue, goal)) is some(is_reached) { return is_reached }
+
+  // Nobody can complete a copy that has both colors.
+  open = copies.filter(placed => placed & red == 0 or placed & blue == 0)
+  if open.any(placed => placed & red == placed) { return false }
+  if open.any(placed => placed & blue == placed) { return true }
+
+  link_count = @rules.dots * (@rules.dots - 1) / 2
+  if (red | blue).count_ones() == link_count { return goal is :at_least_a_draw }
 
   is_reds_turn = red.count_ones() == blue.count_ones()
-  var choices = List<Int>()
-  for link in 0..@rules.dots * (@rules.dots - 1) / 2 {
+  var is_reached = not is_reds_turn
+  for link in 0..link_count {
     bit = u32(1) << link
     if (red | blue) & bit != 0 { continue }
-    choices.push(if is_reds_turn { @score(red | bit, blue) } else { @score(red, blue | bit) })
+    (next_red, next_blue) = if is_reds_turn { (red | bit, blue) } else { (red, blue | bit) }
+    is_reached = @search(next_red, next_blue, goal, open)
+    if is_reached == is_reds_turn { break }
   }
 
-  best = (if is_reds_turn { choices.max() } else { choices.min() }) else 0
-  @scores[(red, blue)] = best
-  best
-}
-
-pub fn Minimax.verdict(edit self, position: Position) -> Verdict {
-  score = @score(position.red, position.blue)
-  if score == 0 {
-    :draw
-  } else {
-    :win_for(if score > 0 { :red } else { :blue })
-  }
+  @known[(red, blue, goal)] = is_reached
+  is_reached
 }
 
 pub fn Minimax.red_reaches(edit self, position: Position, goal: Goal) -> Bool {
-  @score(position.red, position.blue) >= if goal is :win { 1 } else { 0 }
+  @search(position.red, position.blue, goal, @rules.copies)
+}
+
+pub fn Minimax.verdict(edit self, position: Position) -> Verdict {
+  if not @red_reaches(position, :at_least_a_draw) { return :win_for(:blue) }
+  if @red_reaches(position, :win) { :win_for(:red) } else { :draw }
 }

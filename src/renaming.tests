@@ -24,6 +24,19 @@ pub fn shuffled_names(dots: links.DotCount, edit rng: random.Rng) -> List<Dot> {
   names
 }
 
+// Visits all 8! orders of the dots.
+pub fn for_each_naming(visit: fn([Dot])) {
+  for number in 0..40_320 {
+    var names = List<Dot>(), rest = number
+    for dot in 0..max_dots {
+      names.insert(rest % (dot + 1), dot)
+      rest /= dot + 1
+    }
+
+    visit(names)
+  }
+}
+
 pub fn is_renaming(from: Position, to: Position) -> Bool { can_finish_renaming(from, to, []) }
 
 // Tries each name for the next dot that agrees with the names given so far.

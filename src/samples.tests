@@ -24,16 +24,18 @@ pub fn game_after(dots: DotCount, figure_text: Str, moves: Str) -> Game {
   game
 }
 
-// The figure is a named one, or else a few links at random.
+// Any figure that fits can come up. Most are named or have few links, since a figure with many is
+// seldom completed.
 pub fn random_rules(dots: DotCount, edit rng: random.Rng) -> Rules {
   named = rng.choice(Named.all) else panic("there are named figures")
-  if rng.below(2) == 0 and Figure.parse(named.name) is some(figure) {
+  if rng.below(3) == 0 and Figure.parse(named.name) is some(figure) {
     if Rules.of(dots, figure) is some(rules) { return rules }
   }
 
-  var all = links.list(links.among(min(dots, 6)))
+  var all = links.list(links.among(dots))
   rng.shuffle(edit all)
-  rules_for(dots, all.first_items(1 + rng.below(6)).map(link => links.name(link)).join(","))
+  most = rng.choice([6, dots + 1, all.size.ceil_div(2), all.size]) else panic("there are four")
+  rules_for(dots, all.first_items(1 + rng.below(most)).map(link => links.name(link)).join(","))
 }
 
 // Returns the free links that wouldn't complete the figure for this player.
