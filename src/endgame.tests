@@ -1,6 +1,6 @@
 import random
 import ./minimax { Minimax }
-import ./samples { random_opening, random_rules, replay, rules_for }
+import ./samples { random_opening, random_rules, replay, rules_for, safe_links }
 
 // Compares each of the last layers with the plain search, in some random positions.
 fn expect_plain_verdicts(rules: Rules, goal: Goal, layer_count: Int, edit rng: random.Rng) {
@@ -29,4 +29,77 @@ test "layers agree with a plain search on eight dots" {
   var rng = random.new(1)
   figure = each("bowtie", "AB,BC,CA,DE,EF,FD,GH")
   expect_plain_verdicts(rules_for(8, figure), each(Goal.all), 4, edit rng)
+}
+
+fn Layer.lookup(self, position: Position) -> Bool {
+  (pattern, blue) = atlas.locate(position)
+  @red_reaches(pattern, blue)
+}
+
+// Plays out Blue's move and Red's reply, and takes the result of each from the later layer.
+fn after_one_round(rules: Rules, position: Position, later: Layer) -> Bool {
+  replies = safe_links(rules, position, :red)
+  safe_links(rules, position, :blue).all(
+    move => replies.any(reply => reply != move and later.lookup(position.after(move).after(reply)))
+  )
+}
+
+// The early layers are too far from the end for many plain searches, so each is checked against
+// the next one. Returns each level with the answers that it gave.
+fn expect_layers_follow(rules: Rules, goal: Goal, edit rng: random.Rng) -> Set<(Int, Bool)> {
+  endgame = Endgame.new(rules)
+  games = List.filled_by(100, _ => random_opening(rules, 0, edit rng))
+  var later = endgame.last_layer(goal), space = List<Row>(), answers = Set<(Int, Bool)>()
+  while later.level > rules.dots - 2 {
+    layer = endgame.layer_before(later, space)
+    played = 2 * layer.level - 1
+    for moves in games.filter(moves => moves.size >= played) {
+      position = replay(rules, moves[..played]).position
+      expect layer.lookup(position) == after_one_round(rules, position, later)
+      answers.add((layer.level, layer.lookup(position)))
+    }
+
+    // As in the book, the next layer is written over an old one.
+    space = replace(edit later, layer).into_space()
+  }
+
+  answers
+}
+
+// The number is the earliest level at which the random games are expected to get both answers.
+test "on eight dots, each layer follows from the next, back to the one that an opening uses" {
+  set_time_limit(300s)
+  (figure, goal, open_level) = each(
+    ("square", Goal.win, 6),
+    ("hexagon", :at_least_a_draw, 6),
+    ("tetrahedron", :at_least_a_draw, 7),
+    ("AB,BC,CA,CD,DE,EF,FG,BH", :win, 6),
+  )
+  var rng = random.new(1)
+  answers = expect_layers_follow(rules_for(8, figure), goal, edit rng)
+  expect answers.has((open_level, true)) and answers.has((open_level, false))
+}
+
+test "the layer that an opening on eight dots uses agrees with a plain search" {
+  set_time_limit(300s)
+  rules = rules_for(8, each("triangle", "bowtie"))
+  endgame = Endgame.new(rules)
+  var layer = endgame.last_layer(:win), rng = random.new(1)
+  while layer.level > 6 { layer = endgame.layer_before(layer) }
+
+  // Most random positions have the same answer, so it takes a few of each kind.
+  positions = List.filled_by(200, _ => replay(rules, random_opening(rules, 17, edit rng)).position)
+  for answer in [true, false] {
+    chosen = positions.filter(position => layer.lookup(position) == answer)
+    for position in chosen[..5] {
+      var plain = Minimax { rules }
+      expect plain.red_reaches(position, :win) == answer
+    }
+  }
+}
+
+test "for any figure, each layer follows from the next" (size: u8, goal: Goal, seed: u64) {
+  set_time_limit(120s)
+  var rng = random.new(seed)
+  _ = expect_layers_follow(random_rules(6 + size % 2, edit rng), goal, edit rng)
 }

@@ -17,11 +17,11 @@ test "all through a game, the safe links are those that wouldn't lose" (dots: Do
   var outlook = Outlook.of(game.rules, game.position)
   while game.ending is none {
     mover = game.position.mover()
-    safe = safe_links(game, mover)
+    safe = safe_links(game.rules, game.position, mover)
     for version in [outlook, Outlook.of(game.rules, game.position)] {
       expect version.position == game.position and links.list(version.mover.safe) == safe
       expect version.waiter.moves_left == 0
-        or links.list(version.waiter.safe) == safe_links(game, mover.other())
+        or links.list(version.waiter.safe) == safe_links(game.rules, game.position, mover.other())
     }
 
     link = rng.choice(safe) else break

@@ -3,7 +3,7 @@ import random
 import ./figure { Figure, Named }
 import ./game { Game, Rules }
 import ./links { DotCount, Link, Links }
-import ./position { Player }
+import ./position { Player, Position }
 
 pub fn link_named(word: Str) -> Link { links.parse(word) else panic("not a link") }
 
@@ -39,18 +39,18 @@ pub fn random_rules(dots: DotCount, edit rng: random.Rng) -> Rules {
 }
 
 // Returns the free links that wouldn't complete the figure for this player.
-pub fn safe_links(game: Game, player: Player) -> List<Link> {
-  links.list(game.rules.free_links(game.position)).filter(link => {
-    own = game.position.links_of(player) | links.only(link)
-    not game.rules.copies.any(placed => links.is_within(placed, own))
-  })
+pub fn safe_links(rules: Rules, position: Position, player: Player) -> List<Link> {
+  own = position.links_of(player)
+  nearly_done = rules.copies.filter(placed => (placed & ~own).count_ones() <= 1)
+  links.list(rules.free_links(position))
+    .filter(link => not nearly_done.any(placed => links.is_within(placed, own | links.only(link))))
 }
 
 // Plays safe links at random, until only a few links are free or the mover has no safe one.
 pub fn random_opening(rules: Rules, free_count: Int, edit rng: random.Rng) -> List<Link> {
   var game = Game.new(rules), moves = List<Link>()
   while rules.free_links(game.position).count_ones() > free_count {
-    link = rng.choice(safe_links(game, game.position.mover())) else break
+    link = rng.choice(safe_links(game.rules, game.position, game.position.mover())) else break
     game.play(link)
     moves.push(link)
   }

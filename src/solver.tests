@@ -12,7 +12,7 @@ fn expect_perfect_play(take game: Game, edit rng: random.Rng) {
     expect solver.verdict(game) == expected
 
     best = solver.best_move(game)
-    safe = safe_links(game, game.position.mover())
+    safe = safe_links(game.rules, game.position, game.position.mover())
     expect plain.verdict(game.position.after(best)) == expected
     expect safe.is_empty() or safe.has(best)
     game.play(rng.choice(safe) else best)
