@@ -2,6 +2,7 @@
 //
 // A plain search tries every move and lets the referee say how each game ends. It takes only the
 // keys from the solver, and keys.stet checks those.
+import /src/book { Scope }
 import /src/figure { Figure }
 import /src/game { Game, Rules }
 import /src/labeling { Key }
@@ -9,7 +10,8 @@ import /src/links { DotCount, Link }
 import /src/position { Position }
 import /src/solver { Solver, Verdict }
 
-type Audit { solver: Solver, verdicts: Map<Key, Verdict> = Map() }
+// It has a solver for each scope, since they keep their layers in different ways.
+type Audit { solvers: List<Solver>, verdicts: Map<Key, Verdict> = Map() }
 
 // Returns the plain search's verdict, having checked the solver here and in all that can follow.
 fn Audit.visit(edit self, game: Game) -> Verdict {
@@ -18,9 +20,9 @@ fn Audit.visit(edit self, game: Game) -> Verdict {
   key = labeling.key(game.position)
   if @verdicts.get(key) is some(known) { return known }
 
-  // The solver is asked first, so that it has to search and can't just look up the next positions.
-  reported = @solver.verdict(game)
-  chosen = @solver.best_move(game)
+  // A solver is asked first, so that it has to search and can't just look up the next positions.
+  var answers = List<(Verdict, Link)>()
+  for edit solver in @solvers { answers.push((solver.verdict(game), solver.best_move(game))) }
 
   mover = game.position.mover()
   var best: Verdict = :win_for(mover.other())
@@ -31,12 +33,14 @@ fn Audit.visit(edit self, game: Game) -> Verdict {
     }
   }
 
-  if reported != best {
-    panic("{describe(game)}: the verdict is {best}, not {reported}")
-  }
+  for (reported, chosen) in answers {
+    if reported != best {
+      panic("{describe(game)}: the verdict is {best}, not {reported}")
+    }
 
-  if @visit(after(game, chosen)) != best {
-    panic("{describe(game)}: {links.name(chosen)} gives up {best}")
+    if @visit(after(game, chosen)) != best {
+      panic("{describe(game)}: {links.name(chosen)} gives up {best}")
+    }
   }
 
   @verdicts[key] = best
@@ -58,7 +62,7 @@ fn describe(game: Game) -> Text {
 fn audit(dots: DotCount, figure_text: Str) -> Int {
   figure = Figure.parse(figure_text) else panic("not a figure")
   rules = Rules.of(dots, figure) else panic("the figure doesn't fit")
-  var checked = Audit { solver: Solver.new(rules) }
+  var checked = Audit { solvers: Scope.all.map(scope => Solver.new(rules, scope)) }
   _ = checked.visit(Game.new(rules))
   checked.verdicts.size
 }
