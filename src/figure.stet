@@ -1,5 +1,8 @@
 // The forbidden figure, and all the places where it fits on a board.
+part proofs/figure
+
 import ./links { Dot, DotCount, Links, max_dots, max_links }
+import ./naming { Names, is_copy, is_naming, joined, maps, swapping }
 
 pub table Named | drawing: Str        | description: Str {
   triangle      | "AB BC CA"          | "a loop of three links"
@@ -41,16 +44,39 @@ fn parse_shape(text: Str) -> Links? {
   if shape == 0 { none } else { shape }
 }
 
+// Each set in the list is the figure with its dots renamed, and none on the board is missed.
+pub spec fn Figure.has_copies(self, dots: DotCount, listed: [Links]) -> Bool {
+  opaque
+
+  every placed: Links {
+    listed.has(placed) == (is_copy(@shape, placed) and links.is_within(placed, links.among(dots)))
+  }
+}
+
 // Returns each set of links on the board that makes the figure, once. There are none if the figure
 // has more dots than the board.
 pub fn Figure.copies(self, dots: DotCount) -> List<Links> {
   claim every placed in result { links.is_within(placed, links.among(dots)) }
+  claim @has_copies(dots, result)
 
   // Every renaming can be reached by swapping dots that are next to each other.
   var found: List<Links> = [@shape], seen = Set.of([@shape]), next = 0
+  prove is_naming(naming.unchanged()) and maps(naming.unchanged(), @shape, @shape)
   while next < found.size {
+    invariant 0 <= next <= found.size and found.has(@shape)
+    invariant every placed in found { is_copy(@shape, placed) }
+    invariant every placed in seen { found.has(placed) }
+    invariant every i in 0..next { has_swaps(found, found[i], max_dots) }
+
     for dot in 1..max_dots {
+      invariant next < found.size and found.has(@shape)
+      invariant every placed in found { is_copy(@shape, placed) }
+      invariant every placed in seen { found.has(placed) }
+      invariant every i in 0..next { has_swaps(found, found[i], max_dots) }
+      invariant has_swaps(found, found[next], dot)
+
       swapped = swap_with_previous(found[next], dot)
+      proof naming.copy_of_copy(@shape, found[next], swapped, swapping(dot - 1, dot))
       if not seen.has(swapped) {
         seen.add(swapped)
         found.push(swapped)
@@ -60,6 +86,7 @@ pub fn Figure.copies(self, dots: DotCount) -> List<Links> {
     next += 1
   }
 
+  proof swaps_reach_every_copy(found, @shape)
   found.filter(placed => links.is_within(placed, links.among(dots)))
 }
 
@@ -75,9 +102,19 @@ fn links_to_later(dot: Dot) -> Links {
 // The two dots' links to a later dot are next to each other in a mask, and their links to the
 // earlier dots are two runs that are side by side.
 inline fn swap_with_previous(set: Links, dot: Dot) -> Links {
+  claim if set >> max_links == 0 and dot > 0 { maps(swapping(dot - 1, dot), set, result) }
+
   previous = dot - 1
   to_earlier = ((u32(1) << previous) - 1) << (previous * (previous - 1) / 2)
-  swap_bits(swap_bits(set, to_later_dots[dot] >> 1, 1), to_earlier, previous)
+  swapped = swap_bits(swap_bits(set, to_later_dots[dot] >> 1, 1), to_earlier, previous)
+  prove every a in 0..8 {
+    every b in 0..8 {
+      links.joins(set, a, b)
+        == links.joins(swapped, naming.swapped(a, previous, dot), naming.swapped(b, previous, dot))
+    }
+  } by bits
+
+  swapped
 }
 
 // Swaps each of the `lower` bits with the one that's `distance` above it.

@@ -9,6 +9,7 @@ pub type Rules {
   pub readonly figure: Figure,
   pub readonly copies: List<Links>,
 } where every placed in copies { placed != 0 }
+  claim @figure.has_copies(@dots, @copies)
 
 // Returns none if the figure needs more dots.
 pub fn Rules.of(dots: DotCount, figure: Figure) -> Rules? {

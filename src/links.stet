@@ -32,7 +32,16 @@ pub fn between(a: Dot, b: Dot) -> Link {
 }
 
 // Returns the earlier dot first.
-pub fn ends(link: Link) -> (Dot, Dot) { ends_by_link[link] }
+pub fn ends(link: Link) -> (Dot, Dot) {
+  claim result.0 < result.1 and between(result.0, result.1) == link
+
+  ends_by_link[link]
+}
+
+// No two pairs of dots share a link.
+claim every a in 0..8 {
+  every b in 0..8 { a == b or ends(between(a, b)) == (min(a, b), max(a, b)) }
+}
 
 // Returns every link on a board with that many dots.
 pub fn among(dots: DotCount) -> Links { (u32(1) << (dots * (dots - 1) / 2)) - 1 }
@@ -42,6 +51,37 @@ pub inline fn only(link: Link) -> Links { u32(1) << link }
 pub inline fn has(set: Links, link: Link) -> Bool { set & only(link) != 0 }
 
 pub inline fn is_within(part: Links, whole: Links) -> Bool { part & ~whole == 0 }
+
+pub spec fn joins(set: Links, a: Dot, b: Dot) -> Bool {
+  opaque
+
+  a != b and has(set, between(a, b))
+}
+
+// A board has just the links between its own dots.
+pub proof fn board_joins(dots: DotCount) {
+  claim every a in 0..8 {
+    every b in 0..8 {
+      joins(among(dots), a, b) == (a != b and a < dots and b < dots)
+    }
+  } by bits
+}
+
+// The code and its claims share `is_within`, so this says what it means.
+pub proof fn within_means_every_link(part: Links, whole: Links) {
+  require part >> max_links == 0
+  claim is_within(part, whole)
+    == every link in 0..28 { not has(part, link) or has(whole, link) } by bits
+}
+
+pub proof fn same_joins(first: Links, second: Links) {
+  require first >> max_links == 0, second >> max_links == 0
+  require every a in 0..max_dots {
+    every b in 0..max_dots { joins(first, a, b) == joins(second, a, b) }
+  }
+
+  claim first == second by bits
+}
 
 pub inline fn for_each(set: Links, visit: fn(Link)) {
   var remaining = set

@@ -1,0 +1,100 @@
+// Namings can be joined, undone and sorted by swaps.
+part of naming
+
+import arrays
+
+pub spec fn unchanged() -> Names {
+  opaque
+
+  claim every dot in 0..max_dots { result[dot] == dot }
+
+  [0, 1, 2, 3, 4, 5, 6, 7]
+}
+
+pub spec fn swapped(dot: Dot, a: Dot, b: Dot) -> Dot {
+  if dot == a { b } else if dot == b { a } else { dot }
+}
+
+pub spec fn swapping(a: Dot, b: Dot) -> Names {
+  opaque
+
+  claim every dot in 0..max_dots { result[dot] == swapped(dot, a, b) }
+  claim is_naming(result)
+
+  arrays.map(unchanged(), dot => swapped(dot, a, b))
+}
+
+pub spec fn joined(first: Names, second: Names) -> Names {
+  opaque
+
+  claim every dot in 0..max_dots { result[dot] == second[first[dot]] }
+  claim if is_naming(first) and is_naming(second) { is_naming(result) }
+
+  arrays.map(first, name => second[name])
+}
+
+pub proof fn joined_maps(first: Names, second: Names, from: Links, middle: Links, to: Links) {
+  require maps(first, from, middle), maps(second, middle, to)
+  claim maps(joined(first, second), from, to)
+}
+
+spec fn old_name(names: Names, name: Dot) -> Dot { names.find(name) else 0 }
+
+pub spec fn undoing(names: Names) -> Names {
+  opaque
+
+  require is_naming(names)
+  claim every dot in 0..max_dots { names[result[dot]] == dot }
+  claim every dot in 0..max_dots { result[names[dot]] == dot }
+  claim is_naming(result)
+
+  pigeonhole_in_range(names, name => name, 0, max_dots)
+  arrays.map(unchanged(), name => old_name(names, name))
+}
+
+pub proof fn undoing_maps(names: Names, from: Links, to: Links) {
+  require is_naming(names), maps(names, from, to)
+  claim maps(undoing(names), to, from)
+}
+
+// Swapping two names that are out of order makes this smaller.
+pub spec fn disorder(names: Names) -> Int {
+  opaque
+
+  claim result >= 0
+
+  7 * names[0] + 6 * names[1] + 5 * names[2] + 4 * names[3] + 3 * names[4] + 2 * names[5] + names[6]
+}
+
+pub proof fn swapping_sorts(names: Names, a: Dot, b: Dot) {
+  require a < b, names[a] > names[b]
+  claim disorder(joined(swapping(a, b), names)) < disorder(names) by { cases a, b }
+}
+
+pub proof fn sorted_changes_nothing(names: Names, from: Links, to: Links) {
+  require maps(names, from, to), every dot in 1..max_dots { names[dot - 1] < names[dot] }
+  claim from == to
+
+  prove every dot in 0..max_dots { names[dot] == dot }
+
+  links.same_joins(from, to)
+}
+
+pub proof fn copy_of_copy(shape: Links, placed: Links, moved: Links, names: Names) {
+  require is_copy(shape, placed), is_naming(names), maps(names, placed, moved)
+  claim is_copy(shape, moved)
+
+  prove every first: Names {
+    if is_naming(first) and maps(first, shape, placed) { is_copy(shape, moved) }
+  } by {
+    joined_maps(first, names, shape, placed, moved)
+  }
+}
+
+pub proof fn swapping_back(a: Dot, b: Dot, from: Links, to: Links) {
+  require maps(swapping(a, b), from, to)
+  claim maps(swapping(a, b), to, from)
+
+  undoing_maps(swapping(a, b), from, to)
+  prove undoing(swapping(a, b)) == swapping(a, b)
+}
