@@ -8,7 +8,10 @@
 //
 // Each dot has one lane of a vector, so a step handles all eight at once. A smaller board is just
 // one whose other dots have no colored links. Those sort last, so a key fits its own board.
-import ./links { Dot, max_dots, max_links }
+part proofs/labeling
+
+import ./links { Dot, Links, joins, max_dots, max_links }
+import ./naming { Names, are_alike, is_naming, maps }
 import ./position { Position }
 
 // The two masks of the renamed position, with blue's above red's.
@@ -48,18 +51,46 @@ fn number_links() -> [Row; max_dots] {
 
 // Two positions have the same key exactly when one is the other with its dots renamed.
 pub simd fn key(position: Position) -> Key {
+  claim any names: Names { is_key_under(names, position, result) }
+
   colors = colors_of(position)
-  renamed(colors, final_ranks(colors))
+  ranks = final_ranks(colors)
+  proof renamed_is_key(position, colors, ranks)
+  renamed(colors, ranks)
+}
+
+pub spec fn red_of(stored: Key) -> Links { u32(stored & 0xfff_ffff) }
+
+pub spec fn blue_of(stored: Key) -> Links { u32(stored >> max_links) }
+
+pub spec fn is_key_under(names: Names, position: Position, stored: Key) -> Bool {
+  is_naming(names)
+    and maps(names, position.red, red_of(stored))
+    and maps(names, position.blue, blue_of(stored))
+}
+
+// Positions that really differ never share a key.
+pub proof fn same_key_means_alike(first: Position, second: Position) {
+  claim if key(first) returns one and key(second) returns other and one == other {
+    are_alike(first, second)
+  } by {
+    shared_key_means_alike(first, second, key(first))
+  }
 }
 
 // Returns the key, and the name that each dot has in it.
 pub simd fn key_and_names(position: Position) -> (Key, [u32; max_dots]) {
+  claim is_key_under(names_of(result.1), position, result.0)
+
   colors = colors_of(position)
   ranks = final_ranks(colors)
+  proof renamed_is_key(position, colors, ranks)
   (renamed(colors, ranks), ranks)
 }
 
 inline fn final_ranks(colors: Colors) -> Row {
+  claim ranks_in_use(result) == every_rank
+
   var ranks = first_ranks(colors)
   if ranks_in_use(ranks) == every_rank or refine(colors, edit ranks) == every_rank { return ranks }
   break_tie(colors, ranks)
@@ -87,6 +118,8 @@ inline fn first_ranks(colors: Colors) -> Row {
 
 // Splits classes until none will split, and returns the ranks that are then in use.
 inline fn refine(colors: Colors, edit ranks: Row) -> u32 {
+  claim is_ranking(ranks) and result == ranks_in_use(ranks)
+
   var before: u32 = 0
   loop {
     var scores = links_by_class(colors, ranks)
@@ -105,10 +138,17 @@ inline fn refine(colors: Colors, edit ranks: Row) -> u32 {
 // Puts each dot of the first tied class ahead of the others, and returns the ranks that give the
 // smallest key.
 simd fn break_tie(colors: Colors, ranks: Row) -> Row {
+  proved require is_ranking(ranks) and ranks_in_use(ranks) != every_rank
+  claim ranks_in_use(result) == every_rank
+
   // A tie leaves the next rank unused.
   tied_rank = u32((~ranks_in_use(ranks)).trailing_zeros() - 1)
   var smallest = u64.max_value(), best = ranks
+  proof has_a_tie(ranks)
   for chosen in 0..max_dots {
+    invariant smallest == u64.max_value() or ranks_in_use(best) == every_rank
+    invariant every dot in 0..chosen { ranks[dot] != tied_rank or smallest < u64.max_value() }
+
     if ranks[chosen] != tied_rank { continue }
     var split = copy ranks
     for dot in 0..max_dots {
@@ -128,6 +168,8 @@ simd fn break_tie(colors: Colors, ranks: Row) -> Row {
 // 2^19.
 
 inline fn colors_of(position: Position) -> Colors {
+  claim shows(result, position)
+
   var colors = [[u32(0); max_dots]; max_dots]
   for other in 0..max_dots {
     for dot in 0..max_dots {
@@ -143,8 +185,16 @@ inline fn colors_of(position: Position) -> Colors {
 // the bit that its rank names. A class of n dots has n bits before the next rank, so its count
 // always fits.
 inline fn links_by_class(colors: Colors, ranks: Row) -> Row {
+  claim every dot in 0..8 {
+    result[dot] == class_counts(column(colors, dot), ranks, max_dots)
+  }
+
   var counts = [u32(0); max_dots]
   for other in 0..max_dots {
+    invariant every dot in 0..8 {
+      counts[dot] == class_counts(column(colors, dot), ranks, other)
+    }
+
     shifts = [ranks[other]; max_dots]
     for dot in 0..max_dots { counts[dot] +%= colors[other][dot] <<% Int(shifts[dot] & 7) }
   }
@@ -154,6 +204,9 @@ inline fn links_by_class(colors: Colors, ranks: Row) -> Row {
 
 // The lowest score comes first.
 inline fn ranks_of(scores: Row) -> Row {
+  claim every dot in 0..8 { result[dot] == count_below(scores, scores[dot]) }
+  claim is_ranking(result) by { counts_are_ranking(scores, result) }
+
   var ranks = [u32(0); max_dots]
   for other in 0..max_dots {
     for dot in 0..max_dots {
@@ -175,9 +228,14 @@ inline fn ranks_in_use(ranks: Row) -> u32 {
 // With no ties, each class is one dot, so a dot's counts are its neighbors under their new names.
 // Its links to the earlier ones are a run of bits in the new mask.
 inline fn renamed(colors: Colors, ranks: Row) -> Key {
+  claim red_of(result) == runs(links_by_class(colors, ranks), ranks, 0, max_dots)
+  claim blue_of(result) == runs(links_by_class(colors, ranks), ranks, 8, max_dots)
+
   neighbors = links_by_class(colors, ranks)
   var red: u32 = 0, blue: u32 = 0
   for dot in 0..max_dots {
+    invariant red == runs(neighbors, ranks, 0, dot) and blue == runs(neighbors, ranks, 8, dot)
+
     rank = ranks[dot] & 7
     earlier = (u32(1) << Int(rank)) -% 1
     first_link = Int(((rank *% (rank -% 1)) >> 1) & 31)

@@ -58,6 +58,12 @@ pub spec fn joins(set: Links, a: Dot, b: Dot) -> Bool {
   a != b and has(set, between(a, b))
 }
 
+pub proof fn joins_both_ways(set: Links, a: Dot, b: Dot) {
+  about joins(set, a, b)
+  claim joins(set, a, b) == joins(set, b, a)
+  claim a != b or not joins(set, a, b)
+}
+
 // A board has just the links between its own dots.
 pub proof fn board_joins(dots: DotCount) {
   claim every a in 0..8 {

@@ -23,3 +23,12 @@ pub spec fn maps(names: Names, from: Links, to: Links) -> Bool {
 pub spec fn is_copy(shape: Links, placed: Links) -> Bool {
   any names: Names { is_naming(names) and maps(names, shape, placed) }
 }
+
+pub spec fn renames(names: Names, from: Position, to: Position) -> Bool {
+  is_naming(names) and maps(names, from.red, to.red) and maps(names, from.blue, to.blue)
+}
+
+// They differ only in how the dots are named.
+pub spec fn are_alike(first: Position, second: Position) -> Bool {
+  any names: Names { renames(names, first, second) }
+}

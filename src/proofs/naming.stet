@@ -52,6 +52,15 @@ pub spec fn undoing(names: Names) -> Names {
   arrays.map(unchanged(), name => old_name(names, name))
 }
 
+pub proof fn all_used_is_naming(names: Names) {
+  require every name in 0..max_dots { names.has(name) }
+  claim is_naming(names)
+
+  back = arrays.map(unchanged(), name => old_name(names, name))
+  prove every name in 0..max_dots { names[back[name]] == name }
+  prove every dot in 0..max_dots { names[dot] == undoing(back)[dot] }
+}
+
 pub proof fn undoing_maps(names: Names, from: Links, to: Links) {
   require is_naming(names), maps(names, from, to)
   claim maps(undoing(names), to, from)
