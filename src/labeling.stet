@@ -8,7 +8,7 @@
 //
 // Each dot has one lane of a vector, so a step handles all eight at once. A smaller board is just
 // one whose other dots have no colored links. Those sort last, so a key fits its own board.
-part proofs/labeling
+part proofs/labeling, proofs/refining
 
 import ./links { Dot, Links, joins, max_dots, max_links }
 import ./naming { Names, are_alike, is_naming, maps }
@@ -52,6 +52,7 @@ fn number_links() -> [Row; max_dots] {
 // Two positions have the same key exactly when one is the other with its dots renamed.
 pub simd fn key(position: Position) -> Key {
   claim any names: Names { is_key_under(names, position, result) }
+  claim is_smallest(colors_of(position), settled(colors_of(position)), result)
 
   colors = colors_of(position)
   ranks = final_ranks(colors)
@@ -89,7 +90,9 @@ pub simd fn key_and_names(position: Position) -> (Key, [u32; max_dots]) {
 }
 
 inline fn final_ranks(colors: Colors) -> Row {
+  proved require is_coloring(colors)
   claim ranks_in_use(result) == every_rank
+  claim is_smallest(colors, settled(colors), renamed(colors, result))
 
   var ranks = first_ranks(colors)
   if ranks_in_use(ranks) == every_rank or refine(colors, edit ranks) == every_rank { return ranks }
@@ -100,33 +103,55 @@ inline fn final_ranks(colors: Colors) -> Row {
 // same link to every other dot. Any order of twins gives the same key, and trying them all would
 // take 40,320 tries on an empty board.
 inline fn first_ranks(colors: Colors) -> Row {
+  proved require is_coloring(colors)
+  claim result == ranks_of(first_scores(colors))
+
   neighbors = links_by_class(colors, by_name)
   var scores = links_by_class(colors, all_tied)
   for dot in 0..max_dots { scores[dot] = (scores[dot] ^ both_bytes) <<% 3 }
 
   // The low three bits count a dot's earlier twins.
+  spec start = scores
   for other in 0..max_dots {
+    invariant every at in 0..8 {
+      scores[at] == start[at] +% u32(earlier_twins(colors, at, other))
+    }
+
     for dot in 0..max_dots {
+      invariant every at in 0..8 {
+        scores[at] == start[at] +% u32(earlier_twins(colors, at, other + Int(at < dot)))
+      }
+
+      proof finds_twins(colors, other, dot)
       pair = (either_color << other) | (either_color << dot)
       is_twin = (neighbors[other] ^ neighbors[dot]) & ~pair == 0
       scores[dot] +%= if other < dot and is_twin { 1 } else { 0 }
     }
   }
 
+  prove scores == first_scores(colors)
   ranks_of(scores)
 }
 
 // Splits classes until none will split, and returns the ranks that are then in use.
 inline fn refine(colors: Colors, edit ranks: Row) -> u32 {
+  proved require is_coloring(colors) and is_ranking(ranks)
   claim is_ranking(ranks) and result == ranks_in_use(ranks)
+  claim ranks == refined(colors, old ranks, 0) and total(ranks) >= total(old ranks)
 
   var before: u32 = 0
   loop {
+    invariant is_ranking(ranks) and total(ranks) >= total(old ranks)
+    invariant refined(colors, ranks, before) == refined(colors, old ranks, 0)
+
     var scores = links_by_class(colors, ranks)
     for dot in 0..max_dots {
       scores[dot] = (ranks[dot] <<% 16) | (scores[dot] ^ both_bytes)
     }
 
+    prove scores == next_scores(colors, ranks)
+    proof no_rank_falls(colors, ranks)
+    prove is_finer(ranks_of(scores), ranks) or ranks_of(scores) == ranks
     ranks = ranks_of(scores)
 
     in_use = ranks_in_use(ranks)
@@ -138,8 +163,9 @@ inline fn refine(colors: Colors, edit ranks: Row) -> u32 {
 // Puts each dot of the first tied class ahead of the others, and returns the ranks that give the
 // smallest key.
 simd fn break_tie(colors: Colors, ranks: Row) -> Row {
-  proved require is_ranking(ranks) and ranks_in_use(ranks) != every_rank
+  proved require is_coloring(colors) and is_ranking(ranks) and ranks_in_use(ranks) != every_rank
   claim ranks_in_use(result) == every_rank
+  claim is_smallest(colors, ranks, renamed(colors, result))
 
   // A tie leaves the next rank unused.
   tied_rank = u32((~ranks_in_use(ranks)).trailing_zeros() - 1)
@@ -148,6 +174,16 @@ simd fn break_tie(colors: Colors, ranks: Row) -> Row {
   for chosen in 0..max_dots {
     invariant smallest == u64.max_value() or ranks_in_use(best) == every_rank
     invariant every dot in 0..chosen { ranks[dot] != tied_rank or smallest < u64.max_value() }
+    invariant smallest == u64.max_value()
+      or (smallest == renamed(colors, best) and leads_to(colors, ranks, smallest))
+    invariant every dot in 0..chosen {
+      every other: u64 {
+        if ranks[dot] == tied_rank
+            and leads_to(colors, refined(colors, put_first(ranks, dot), 0), other) {
+          smallest <= other
+        }
+      }
+    }
 
     if ranks[chosen] != tied_rank { continue }
     var split = copy ranks
@@ -155,8 +191,12 @@ simd fn break_tie(colors: Colors, ranks: Row) -> Row {
       split[dot] +%= if ranks[dot] == tied_rank and by_name[dot] != u32(chosen) { 1 } else { 0 }
     }
 
+    prove split == put_first(ranks, chosen)
+    proof choosing_is_finer(ranks, chosen)
+    spec next = refined(colors, split, 0)
     if refine(colors, edit split) != every_rank { split = break_tie(colors, split) }
     found = renamed(colors, split)
+    prove is_finer(next, ranks) and is_smallest(colors, next, found)
     if found < smallest { (smallest, best) = (found, split) }
   }
 

@@ -107,3 +107,28 @@ pub proof fn swapping_back(a: Dot, b: Dot, from: Links, to: Links) {
   undoing_maps(swapping(a, b), from, to)
   prove undoing(swapping(a, b)) == swapping(a, b)
 }
+
+pub spec fn total(row: [u32; max_dots]) -> Int {
+  Int(row[0]) + row[1] + row[2] + row[3] + row[4] + row[5] + row[6] + row[7]
+}
+
+// Each dot keeps its number under its new name.
+pub spec fn carries(names: Names, from: [u32; max_dots], to: [u32; max_dots]) -> Bool {
+  every dot in 0..max_dots { from[dot] == to[names[dot]] }
+}
+
+pub proof fn same_total(names: Names, from: [u32; max_dots], to: [u32; max_dots]) {
+  require is_naming(names), carries(names, from, to)
+  decreases disorder(names)
+  claim total(from) == total(to)
+
+  if range_list(1, max_dots).first_where(at => names[at - 1] > names[at]) is some(dot) {
+    swap = swapping(dot - 1, dot)
+    moved = arrays.map(swap, at => from[at])
+    swapping_sorts(names, dot - 1, dot)
+    same_total(joined(swap, names), moved, to)
+    prove total(moved) == total(from) by { cases dot }
+  } else {
+    prove every dot in 0..max_dots { names[dot] == dot }
+  }
+}
