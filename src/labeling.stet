@@ -8,7 +8,7 @@
 //
 // Each dot has one lane of a vector, so a step handles all eight at once. A smaller board is just
 // one whose other dots have no colored links. Those sort last, so a key fits its own board.
-part proofs/labeling, proofs/refining
+part proofs/labeling, proofs/refining, proofs/same_key
 
 import ./links { Dot, Links, joins, max_dots, max_links }
 import ./naming { Names, are_alike, is_naming, maps }
@@ -68,6 +68,14 @@ pub spec fn is_key_under(names: Names, position: Position, stored: Key) -> Bool 
   is_naming(names)
     and maps(names, position.red, red_of(stored))
     and maps(names, position.blue, blue_of(stored))
+}
+
+// Renaming the dots never changes a key.
+pub proof fn alike_means_same_key(first: Position, second: Position) {
+  require are_alike(first, second)
+  claim if key(first) returns one and key(second) returns other { one == other } by {
+    same_smallest(first, second, key(first), key(second))
+  }
 }
 
 // Positions that really differ never share a key.

@@ -132,3 +132,47 @@ pub proof fn same_total(names: Names, from: [u32; max_dots], to: [u32; max_dots]
     prove every dot in 0..max_dots { names[dot] == dot }
   }
 }
+
+pub proof fn has_one_image(names: Names, from: Links, one: Links, other: Links) {
+  require is_naming(names), maps(names, from, one), maps(names, from, other)
+  claim one == other
+
+  undoing_maps(names, from, one)
+  undoing_maps(names, from, other)
+  links.same_joins(one, other)
+}
+
+pub proof fn swapping_twins(set: Links, a: Dot, b: Dot) {
+  require set >> max_links == 0
+  require every dot in 0..max_dots {
+    dot == a or dot == b or joins(set, dot, a) == joins(set, dot, b)
+  }
+
+  claim maps(swapping(a, b), set, set)
+
+  prove every dot in 0..max_dots {
+    dot == a or dot == b or joins(set, a, dot) == joins(set, b, dot)
+  }
+}
+
+pub proof fn joined_renames(
+  first: Names,
+  second: Names,
+  from: Position,
+  middle: Position,
+  to: Position,
+) {
+  require renames(first, from, middle), renames(second, middle, to)
+  claim renames(joined(first, second), from, to)
+
+  joined_maps(first, second, from.red, middle.red, to.red)
+  joined_maps(first, second, from.blue, middle.blue, to.blue)
+}
+
+pub proof fn undoing_renames(names: Names, from: Position, to: Position) {
+  require renames(names, from, to)
+  claim renames(undoing(names), to, from)
+
+  undoing_maps(names, from.red, to.red)
+  undoing_maps(names, from.blue, to.blue)
+}
