@@ -1,6 +1,7 @@
 // The referee: which moves are allowed, and how a game ends.
 import ./figure { Figure }
 import ./links { DotCount, Link, Links }
+import ./perfect
 import ./position { Player, Position }
 
 // What the math circle chose. `copies` has each set of links that makes the figure.
@@ -21,6 +22,12 @@ pub fn Rules.free_links(self, position: Position) -> Links {
   links.among(@dots) & ~position.colored()
 }
 
+pub spec fn Rules.has_figure(self, own: Links) -> Bool {
+  opaque
+
+  any placed in @copies { links.is_within(placed, own) }
+}
+
 pub type Ending = draw | loss(loser: Player, completed: Links)
 
 pub table Refusal | reason: Str {
@@ -34,6 +41,8 @@ pub type Game {
   pub readonly position: Position,
   pub readonly ending: Ending?,
 }
+  claim perfect.is_on_board(@rules, @position)
+
   // A loss comes with a whole figure, all of it in the loser's color.
   claim if @ending is some(:loss(loser, completed)) {
     @rules.copies.has(completed) and links.is_within(completed, @position.links_of(loser))

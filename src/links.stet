@@ -1,4 +1,5 @@
 // Dots, the links between them, and sets of links as bit masks.
+part proofs/links
 
 pub const max_dots = 8
 pub const max_links = 28
@@ -56,37 +57,6 @@ pub spec fn joins(set: Links, a: Dot, b: Dot) -> Bool {
   opaque
 
   a != b and has(set, between(a, b))
-}
-
-pub proof fn joins_both_ways(set: Links, a: Dot, b: Dot) {
-  about joins(set, a, b)
-  claim joins(set, a, b) == joins(set, b, a)
-  claim a != b or not joins(set, a, b)
-}
-
-// A board has just the links between its own dots.
-pub proof fn board_joins(dots: DotCount) {
-  claim every a in 0..8 {
-    every b in 0..8 {
-      joins(among(dots), a, b) == (a != b and a < dots and b < dots)
-    }
-  } by bits
-}
-
-// The code and its claims share `is_within`, so this says what it means.
-pub proof fn within_means_every_link(part: Links, whole: Links) {
-  require part >> max_links == 0
-  claim is_within(part, whole)
-    == every link in 0..28 { not has(part, link) or has(whole, link) } by bits
-}
-
-pub proof fn same_joins(first: Links, second: Links) {
-  require first >> max_links == 0, second >> max_links == 0
-  require every a in 0..max_dots {
-    every b in 0..max_dots { joins(first, a, b) == joins(second, a, b) }
-  }
-
-  claim first == second by bits
 }
 
 pub inline fn for_each(set: Links, visit: fn(Link)) {

@@ -176,3 +176,70 @@ pub proof fn undoing_renames(names: Names, from: Position, to: Position) {
   undoing_maps(names, from.red, to.red)
   undoing_maps(names, from.blue, to.blue)
 }
+
+pub spec fn link_image(names: Names, link: links.Link) -> links.Link {
+  opaque
+
+  require is_naming(names)
+  claim maps(names, links.only(link), links.only(result))
+
+  (low, high) = links.ends(link)
+  links.only_joins(low, high)
+  links.only_joins(names[low], names[high])
+  links.between(names[low], names[high])
+}
+
+pub proof fn maps_link(names: Names, from: Links, to: Links, link: links.Link) {
+  require is_naming(names), maps(names, from, to)
+  claim links.has(from, link) == links.has(to, link_image(names, link))
+
+  (low, high) = links.ends(link)
+  prove joins(from, low, high) == joins(to, names[low], names[high])
+  unfold link_image(names, link)
+}
+
+pub proof fn maps_both(names: Names, one: Links, other: Links, new_one: Links, new_other: Links) {
+  require maps(names, one, new_one), maps(names, other, new_other)
+  claim maps(names, one | other, new_one | new_other),
+    maps(names, one & ~other, new_one & ~new_other)
+
+  links.both_join(one, other)
+  links.both_join(new_one, new_other)
+}
+
+pub spec fn image(names: Names, set: Links) -> Links {
+  opaque
+
+  require is_naming(names), set >> max_links == 0
+  decreases set
+  claim maps(names, set, result), result.count_ones() == set.count_ones()
+
+  if set == 0 { return 0 }
+  link = set.trailing_zeros()
+  (rest, added) = (set & ~links.only(link), links.only(link_image(names, link)))
+  maps_both(names, rest, links.only(link), image(names, rest), added)
+  maps_link(names, rest, image(names, rest), link)
+  prove set == rest | links.only(link)
+  image(names, rest) | added
+}
+
+pub proof fn same_count(names: Names, from: Links, to: Links) {
+  require is_naming(names), maps(names, from, to)
+  claim from.count_ones() == to.count_ones()
+
+  has_one_image(names, from, to, image(names, from))
+}
+
+pub proof fn image_is_within(
+  names: Names,
+  part: Links,
+  whole: Links,
+  new_part: Links,
+  new_whole: Links,
+) {
+  require is_naming(names), maps(names, part, new_part), maps(names, whole, new_whole)
+  claim links.is_within(part, whole) == links.is_within(new_part, new_whole)
+
+  maps_both(names, part, whole, new_part, new_whole)
+  same_count(names, part & ~whole, new_part & ~new_whole)
+}

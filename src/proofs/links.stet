@@ -1,0 +1,58 @@
+// What the operations on masks mean for pairs of dots.
+part of links
+
+pub proof fn joins_both_ways(set: Links, a: Dot, b: Dot) {
+  about joins(set, a, b)
+  claim joins(set, a, b) == joins(set, b, a)
+  claim a != b or not joins(set, a, b)
+}
+
+// A board has just the links between its own dots.
+pub proof fn board_joins(dots: DotCount) {
+  claim every a in 0..8 {
+    every b in 0..8 {
+      joins(among(dots), a, b) == (a != b and a < dots and b < dots)
+    }
+  } by bits
+}
+
+// The code and its claims share `is_within`, so this says what it means.
+pub proof fn within_means_every_link(part: Links, whole: Links) {
+  require part >> max_links == 0
+  claim is_within(part, whole)
+    == every link in 0..28 { not has(part, link) or has(whole, link) } by bits
+}
+
+pub proof fn same_joins(first: Links, second: Links) {
+  require first >> max_links == 0, second >> max_links == 0
+  require every a in 0..max_dots {
+    every b in 0..max_dots { joins(first, a, b) == joins(second, a, b) }
+  }
+
+  claim first == second by bits
+}
+
+pub proof fn within_joins(part: Links, whole: Links) {
+  require is_within(part, whole)
+  claim every a in 0..8 {
+    every b in 0..8 { not joins(part, a, b) or joins(whole, a, b) }
+  } by bits
+}
+
+pub proof fn both_join(one: Links, other: Links) {
+  claim every a in 0..8 {
+    every b in 0..8 {
+      joins(one | other, a, b) == (joins(one, a, b) or joins(other, a, b))
+        and joins(one & ~other, a, b) == (joins(one, a, b) and not joins(other, a, b))
+    }
+  } by bits
+}
+
+pub proof fn only_joins(from: Dot, to: Dot) {
+  require from != to
+  claim every a in 0..8 {
+    every b in 0..8 {
+      joins(only(between(from, to)), a, b) == ((a == from and b == to) or (a == to and b == from))
+    }
+  } by bits
+}
