@@ -1,7 +1,10 @@
 // What the search knows about a position: which links each player can color without losing, and
 // which copies of the figure they still have to avoid.
+part proofs/outlook
+
 import ./game { Rules }
-import ./links { Link, Links }
+import ./links { Link, Links, is_within, only }
+import ./perfect { movers, waiters }
 import ./position { Position }
 
 // `safe` has the free links that wouldn't complete the figure for this player.
@@ -14,8 +17,37 @@ pub data Side { safe: Links = 0, moves_left: Int = 0, hazards: List<Links> = [] 
 // The waiter is the player who isn't to move. `moves_left` supposes that the board gets filled.
 pub data Outlook { position: Position = Position {}, mover: Side = Side {}, waiter: Side = Side {} }
 
+pub spec fn Side.forbids(self, added: Links) -> Bool {
+  not is_within(added, @safe) or any hazard in @hazards { is_within(hazard, added) }
+}
+
+// Of the sets of links that the player has time to color, it forbids just those that would lose.
+pub spec fn Side.describes(self, rules: Rules, own: Links, free: Links) -> Bool {
+  opaque
+
+  is_within(@safe, free)
+    and (every hazard in @hazards { hazard.count_ones() >= 2 })
+    and every added: Links {
+      if is_within(added, free) and added.count_ones() <= @moves_left {
+        rules.has_figure(own | added) == @forbids(added)
+      }
+    }
+}
+
+pub spec fn Outlook.is_right(self, rules: Rules) -> Bool {
+  free = rules.free_links(@position)
+  perfect.is_open(rules, @position)
+    and @mover.describes(rules, movers(@position), free)
+    and @waiter.describes(rules, waiters(@position), free)
+    and @mover.moves_left == (free.count_ones() + 1) / 2
+    and @waiter.moves_left == free.count_ones() / 2
+}
+
 // Nobody may have completed the figure yet.
 pub fn Outlook.of(rules: Rules, position: Position) -> Outlook {
+  proved require perfect.is_open(rules, position)
+  claim result.position == position and result.is_right(rules)
+
   free = rules.free_links(position)
   mover = position.mover()
   Outlook {
@@ -26,9 +58,25 @@ pub fn Outlook.of(rules: Rules, position: Position) -> Outlook {
 }
 
 fn Side.of(rules: Rules, own: Links, free: Links, moves_left: Int) -> Side {
+  proved require not rules.has_figure(own)
+  claim result.moves_left == moves_left and result.describes(rules, own, free) by {
+    listing_describes(rules, own, free, result)
+  }
+
   var safe = free
   lacking = rules.copies.map(placed => placed & ~own)
-  for missing in lacking {
+  for _at, missing in lacking {
+    invariant is_within(safe, free)
+    invariant every i in 0.._at {
+      lacking[i].count_ones() != 1 or not is_within(lacking[i], safe)
+    }
+
+    invariant is_unsafe_outside(rules, own, free, safe)
+
+    proof if missing.count_ones() == 1 {
+      last_link_is_unsafe(rules, own, free, safe, rules.copies[_at])
+    }
+
     if missing.count_ones() == 1 { safe &= ~missing }
   }
 
@@ -46,6 +94,12 @@ inline fn is_hazard(missing: Links, safe: Links, moves_left: Int) -> Bool {
 // Becomes the outlook after a safe move from `before`. It reuses its lists, to save allocating.
 pub fn Outlook.follow(edit self, before: Outlook, link: Link) {
   require links.has(before.mover.safe, link)
+  claim @position == before.position.after(link)
+  claim every rules: Rules {
+    if before.is_right(rules) { @is_right(rules) }
+  } by {
+    following_is_right(rules, before, link, self)
+  }
 
   @position = before.position.after(link)
   @mover.follow_opponents_move(before.waiter, links.only(link))
@@ -53,8 +107,12 @@ pub fn Outlook.follow(edit self, before: Outlook, link: Link) {
 }
 
 simd fn Side.follow_own_move(edit self, before: Side, move: Links) {
+  claim @follows_own_move(before, move)
+
   var unsafe_now = move
-  for hazard in before.hazards {
+  for _at, hazard in before.hazards {
+    invariant unsafe_now == move | last_links(before.hazards[.._at], move)
+
     rest = hazard & ~move
     unsafe_now |= if rest & (rest -% 1) == 0 { rest } else { 0 }  // It's the only link left.
   }
@@ -72,6 +130,8 @@ simd fn Side.follow_own_move(edit self, before: Side, move: Links) {
 }
 
 fn Side.follow_opponents_move(edit self, before: Side, move: Links) {
+  claim @follows_opponents_move(before, move)
+
   @safe = before.safe & ~move
   @moves_left = before.moves_left
   keep_hazards(edit @hazards, before.hazards, move, hazard => hazard & move == 0)
@@ -85,9 +145,14 @@ inline fn keep_hazards(
   move: Links,
   passes: fn(Links) -> Bool,
 ) {
+  claim kept == hazards.filter(hazard => passes(hazard)).map(hazard => hazard & ~move)
+
   kept.grow_to(hazards.size, 0)
   var count = 0
-  for hazard in hazards {
+  for _at, hazard in hazards {
+    invariant 0 <= count <= _at and kept.size >= hazards.size
+    invariant kept[..count] == hazards[.._at].filter(each => passes(each)).map(each => each & ~move)
+
     kept[count] = hazard & ~move
     count += Int(passes(hazard))
   }

@@ -39,6 +39,13 @@ pub spec fn is_on_board(rules: Rules, position: Position) -> Bool {
   is_within(position.colored(), links.among(rules.dots))
 }
 
+// Nobody has lost yet.
+pub spec fn is_open(rules: Rules, position: Position) -> Bool {
+  is_on_board(rules, position)
+    and not rules.has_figure(position.red)
+    and not rules.has_figure(position.blue)
+}
+
 // Renaming the dots never changes a verdict.
 pub proof fn alike_means_same_verdict(rules: Rules, first: Position, second: Position, goal: Goal) {
   require are_alike(first, second), is_on_board(rules, first), is_on_board(rules, second)

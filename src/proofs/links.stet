@@ -56,3 +56,7 @@ pub proof fn only_joins(from: Dot, to: Dot) {
     }
   } by bits
 }
+
+pub proof fn counts_within(part: Links, whole: Links) {
+  claim if is_within(part, whole) { part.count_ones() <= whole.count_ones() } by bits
+}

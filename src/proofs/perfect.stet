@@ -163,3 +163,27 @@ proof fn no_trade_keeps_board(dots: DotCount, names: Names) {
   prove every dot in 0..max_dots { (names[dot] < dots) == (dot < dots) }
   links.board_joins(dots)
 }
+
+pub proof fn turn_passes(rules: Rules, position: Position, link: Link) {
+  spec free = rules.free_links(position)
+
+  require has(free, link)
+
+  claim not has(position.colored(), link)
+  spec next = position.after(link)
+  claim next.mover() == position.mover().other()
+  claim movers(next) == waiters(position), waiters(next) == movers(position) | only(link)
+  claim rules.free_links(next) == free & ~only(link)
+  claim rules.free_links(next).count_ones() == free.count_ones() - 1
+  claim is_on_board(rules, next) == is_on_board(rules, position)
+
+  prove next.colored() == position.colored() | only(link)
+  takes_one(rules, position.red, position.blue, link)
+}
+
+pub proof fn figure_stays(rules: Rules, own: Links, grown: Links) {
+  require rules.has_figure(own), is_within(own, grown)
+  claim rules.has_figure(grown)
+
+  prove every placed in rules.copies { not is_within(placed, own) or is_within(placed, grown) }
+}
