@@ -2,6 +2,7 @@
 import ./endgame { Endgame }
 import ./game { Rules }
 import ./opening { Opening }
+import ./perfect
 import ./position { Position }
 import ./sheet { Row, blank }
 import ./verdicts { Goal, Table }
@@ -15,12 +16,55 @@ const searched_moves = 6   // Searching about this many moves costs as much as o
 const later_layer_gap = 3
 
 // For each of Red's goals, earlier layers come first.
-pub type Book { scope: Scope, endgame: Endgame?, openings: List<Opening> }
+//
+// The layers are only tested, so `was_right` tells proofs whether every answer so far was true.
+pub type Book {
+  scope: Scope,
+  endgame: Endgame?,
+  openings: List<Opening>,
+  pub readonly was_right: ProofOnly<Bool> = proof_only(true),
+}
 
-pub fn Book.new(scope: Scope) -> Book { Book { scope, endgame: none, openings: [] } }
+pub spec fn Book.is_unused(self) -> Bool { @was_right and @openings.is_empty() }
+
+pub fn Book.new(scope: Scope) -> Book {
+  claim result.is_unused()
+
+  Book { scope, endgame: none, openings: [] }
+}
 
 // Returns whether the player to move can force the goal, or none if it's better to search.
 pub fn Book.reaches(
+  edit self,
+  rules: Rules,
+  position: Position,
+  goal: Goal,
+  edit solved: Table,
+) -> Bool? {
+  claim @was_right == (old @was_right and is_right(result, rules, position, goal, solved))
+  claim if (old self).is_unused()
+      and rules.free_links(position).count_ones() < 15
+      and (old solved).is_true(rules) {
+    @is_unused()
+  }
+
+  spec was_right = @was_right
+  answer = @look_up(rules, position, goal, edit solved)
+  @was_right = proof_only(was_right and is_right(answer, rules, position, goal, solved))
+  answer
+}
+
+pub spec fn is_right(
+  answer: Bool?,
+  rules: Rules,
+  position: Position,
+  goal: Goal,
+  solved: Table,
+) -> Bool {
+  solved.is_true(rules) and (answer is none or answer == perfect.can_force(rules, position, goal))
+}
+
+inline fn Book.look_up(
   edit self,
   rules: Rules,
   position: Position,

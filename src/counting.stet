@@ -20,6 +20,9 @@ pub fn reaches(outlook: Outlook, goal: Goal) -> Bool? {
     }
   }
 
+  // It always settles a full board.
+  claim if outlook.mover.moves_left == 0 and outlook.waiter.moves_left == 0 { result is not none }
+
   mover = outlook.mover
   waiter = outlook.waiter
   shared = mover.safe & waiter.safe

@@ -51,7 +51,7 @@ fn number_links() -> [Row; max_dots] {
 
 // Two positions have the same key exactly when one is the other with its dots renamed.
 pub simd fn key(position: Position) -> Key {
-  claim any names: Names { is_key_under(names, position, result) }
+  claim is_key_of(position, result)
   claim is_smallest(colors_of(position), settled(colors_of(position)), result)
 
   colors = colors_of(position)
@@ -68,6 +68,12 @@ pub spec fn is_key_under(names: Names, position: Position, stored: Key) -> Bool 
   is_naming(names)
     and maps(names, position.red, red_of(stored))
     and maps(names, position.blue, blue_of(stored))
+}
+
+pub spec fn is_key_of(position: Position, stored: Key) -> Bool {
+  opaque
+
+  any names: Names { is_key_under(names, position, stored) }
 }
 
 // Renaming the dots never changes a key.

@@ -59,9 +59,14 @@ pub spec fn joins(set: Links, a: Dot, b: Dot) -> Bool {
   a != b and has(set, between(a, b))
 }
 
-pub inline fn for_each(set: Links, visit: fn(Link)) {
+// Visits the links in order. They're Ints so that an invariant can name the next, or 32 at the end.
+pub inline fn for_each(set: Links, visit: fn(Int)) {
   var remaining = set
+  proof starts_in_order(set)
   while remaining != 0 {
+    invariant is_tail(remaining, set)
+
+    proof goes_in_order(remaining, set)
     visit(remaining.trailing_zeros())
     remaining &= remaining - 1  // This clears the lowest bit that's set.
   }

@@ -39,9 +39,12 @@ inline fn add_to_each(edit total: Costs, set: Links, cost: u32) {
 
 pub fn cheapest(choices: Links, by: Costs) -> Link {
   require choices != 0
+  claim links.has(choices, result)
 
   var best = choices.trailing_zeros()
   links.for_each(choices, link => {
+    invariant 0 <= best < 32 and (choices >> best) & 1 != 0
+
     if by[link] < by[best] { best = link }
   })
 

@@ -1,5 +1,7 @@
 // Solves a game by a depth-first search, which looks at each position once under any of its names.
 // While many links are free, it takes each move's result from the book instead.
+part proofs/solver
+
 import ./book { Book, Scope }
 import ./counting
 import ./game { Game, Rules }
@@ -7,7 +9,8 @@ import ./labeling { Key }
 import ./links { Link, Links, max_links }
 import ./ordering
 import ./outlook { Outlook }
-import ./position { Player }
+import ./perfect { can_force, is_safe, movers, waiters }
+import ./position { Player, Position }
 import ./verdicts { Goal, Table }
 
 // The result of perfect play.
@@ -15,15 +18,63 @@ pub type Verdict = win_for(Player) | draw
 
 // The table holds only for these rules, and grows as questions are asked.
 pub type Solver { rules: Rules, solved: Table, book: Book }
+  claim not @book.was_right or @solved.is_true(@rules)
+
+// Every answer that it has taken from the solved layers was true. Those are only tested.
+pub spec fn Solver.has_true_layers(self) -> Bool { @book.was_right }
+
+// It has only searched, so nothing is taken on trust.
+pub spec fn Solver.has_no_layers(self) -> Bool { @book.is_unused() }
+
+pub spec fn true_verdict(game: Game) -> Verdict {
+  mover = game.position.mover()
+  match game.ending {
+    some(:loss(loser, _)) => :win_for(loser.other())
+    some(:draw) => :draw
+    none if not can_force(game.rules, game.position, :at_least_a_draw) => :win_for(mover.other())
+    none if can_force(game.rules, game.position, :win) => :win_for(mover)
+    none => :draw
+  }
+}
+
+pub spec fn is_safe_move(rules: Rules, position: Position, link: Link) -> Bool {
+  is_safe(rules, movers(position), waiters(position), link)
+}
+
+// The move doesn't lose at once, and after it the opponent can't stop the goal.
+pub spec fn keeps(rules: Rules, position: Position, link: Link, goal: Goal) -> Bool {
+  is_safe_move(rules, position, link)
+    and not perfect.forces(
+      rules,
+      waiters(position),
+      movers(position) | links.only(link),
+      goal.for_opponent(),
+    )
+}
+
+pub spec fn free_count(rules: Rules, position: Position) -> Int {
+  rules.free_links(position).count_ones()
+}
 
 pub fn Solver.new(take rules: Rules, scope: Scope = :one_position) -> Solver {
+  claim result.has_no_layers() and result.has_true_layers()
+
   Solver { rules, solved: Table.new(), book: Book.new(scope) }
+}
+
+// The rules stay, a wrong answer is never forgotten, and a late position needs no layers.
+pub spec fn Solver.continues(self, before: Solver, is_late: Bool) -> Bool {
+  identical(@rules, before.rules)
+    and (before.has_true_layers() or not @has_true_layers())
+    and (@has_no_layers() or not (is_late and before.has_no_layers()))
 }
 
 pub fn Solver.table_size(self) -> Size { @solved.size }
 
 pub fn Solver.verdict(edit self, game: Game) -> Verdict {
   require game.rules == @rules
+  claim if @has_true_layers() { result == true_verdict(game) }
+  claim @continues(old self, free_count(game.rules, game.position) <= 15)
 
   if game.ending is some(ending) {
     return match ending {
@@ -45,8 +96,26 @@ pub fn Solver.verdict(edit self, game: Game) -> Verdict {
 // is one, since the opponent may slip.
 pub fn Solver.best_move(edit self, game: Game) -> Link {
   require game.rules == @rules, game.ending is none
+  claim links.has(game.rules.free_links(game.position), result)
+
+  // It never gives up a win or a draw.
+  claim every goal: Goal {
+    if @has_true_layers() and can_force(game.rules, game.position, goal) {
+      keeps(game.rules, game.position, result, goal)
+    }
+  }
+
+  // Whatever the layers say, it completes the figure only when every free link would.
+  claim is_safe_move(game.rules, game.position, result)
+    or every link in 0..max_links { not is_safe_move(game.rules, game.position, link) }
+  claim @continues(old self, free_count(game.rules, game.position) <= 15)
 
   outlook = Outlook.of(@rules, game.position)
+  proof lists_safe_moves(@rules, outlook)
+  proof if can_force(@rules, game.position, :win) {
+    perfect.win_is_at_least_a_draw(@rules, movers(game.position), waiters(game.position))
+  }
+
   goal: Goal = match @verdict(game) {
     :win_for(winner) if winner == game.position.mover() => :win
     :draw => :at_least_a_draw
@@ -74,11 +143,16 @@ fn Solver.reaches(
   edit deeper: [Outlook],
   uses_book: Bool = false,
 ) -> Bool {
+  proved require outlook.is_right(@rules) and labeling.is_key_of(outlook.position, key)
+  claim if @has_true_layers() { result == can_force(@rules, outlook.position, goal) }
+  claim @continues(old self, free_count(@rules, outlook.position) + Int(uses_book) <= 15)
+
   if @solved.reaches(key, goal) is some(known) { return known }
 
   // Counting is cheap to repeat, so its answers aren't stored. It always settles a full board.
   if counting.reaches(outlook, goal) is some(counted) { return counted }
 
+  proof needs_a_move(@rules, outlook.position, goal)
   from_book = if uses_book {
     @book.reaches(@rules, outlook.position, goal, edit @solved)
   } else {
@@ -86,41 +160,93 @@ fn Solver.reaches(
   }
 
   is_reached = from_book else (@find_move(outlook, goal, edit deeper) is not none)
+  prove if @has_true_layers() { is_reached == can_force(@rules, outlook.position, goal) }
   @solved.record(key, goal, is_reached)
   is_reached
 }
 
 // Returns a move that forces the goal, if there is one.
 fn Solver.find_move(edit self, outlook: Outlook, goal: Goal, edit deeper: [Outlook]) -> Link? {
-  // Labeling every move first gives the table's slots time to arrive.
+  proved require outlook.is_right(@rules)
+  spec is_late = free_count(old @rules, outlook.position) <= 15
+  claim if result is some(link) { links.has(outlook.mover.safe, link) }
+  claim if @has_true_layers() and result is some(link) {
+    keeps(@rules, outlook.position, link, goal)
+  }
+
+  claim if @has_true_layers() and result is none {
+    every link in 0..max_links { not keeps(@rules, outlook.position, link, goal) }
+  }
+
+  claim @continues(old self, is_late)
+
+  proof lists_safe_moves(@rules, outlook)
+
+  keys = @label_moves(outlook)
+
+  // A move that's already known to work saves searching any.
+  var (known_move, untried) = @look_up_moves(outlook, goal, keys)
+  if known_move is not none or untried == 0 { return known_move }
+
+  costs = ordering.costs(outlook)
+  while untried != 0 {
+    invariant @continues(old self, is_late), is_sorted_out(self, outlook, goal, untried, max_links)
+
+    link = ordering.cheapest(untried, costs)
+    proof links.changes_one(untried, link)
+    proof makes_safe_move(@rules, outlook, link, goal)
+    untried &= ~links.only(link)
+    deeper[0].follow(outlook, link)
+    if not @reaches(deeper[0], keys[link], goal.for_opponent(), edit deeper[1..], uses_book: true) {
+      return link
+    }
+  }
+
+  none
+}
+
+// Labeling every move first gives the table's slots time to arrive.
+inline fn Solver.label_moves(self, outlook: Outlook) -> [u64; max_links] {
+  claim every link in 0..max_links { has_key(outlook, result, link) }
+
   var keys = [u64(0); max_links]
   links.for_each(outlook.mover.safe, link => {
+    invariant every done in 0..max_links { done >= link or has_key(outlook, keys, done) }
+
     keys[link] = labeling.key(outlook.position.after(link))
+    prove is_key_after(outlook.position, link, keys[link])
     @solved.prefetch(keys[link])
   })
 
-  // A move that's already known to work saves searching any.
-  reply_goal = goal.for_opponent()
+  keys
+}
+
+// Returns a move that the table says will work, and those that it knows nothing about.
+inline fn Solver.look_up_moves(
+  self,
+  outlook: Outlook,
+  goal: Goal,
+  keys: [u64; max_links],
+) -> (Link?, Links) {
+  proved require outlook.is_right(@rules),
+    every link in 0..max_links { has_key(outlook, keys, link) }
+  claim is_progress(self, outlook, goal, result.0, result.1, max_links)
+
   var untried: Links = 0, known_move: Link? = none
+  proof lists_safe_moves(@rules, outlook)
   links.for_each(outlook.mover.safe, link => {
-    match @solved.reaches(keys[link], reply_goal) {
+    invariant is_progress(self, outlook, goal, known_move, untried, link)
+
+    key = keys[link]
+    proof links.changes_one(untried, link)
+    proof makes_safe_move(@rules, outlook, link, goal)
+    prove key >> 56 == 0 and verdicts.stands_for(key, @rules, outlook.position.after(link))
+    match @solved.reaches(key, goal.for_opponent()) {
       none => untried |= links.only(link)
       some(false) => known_move = link
       some(true) => {}
     }
   })
 
-  if known_move is not none or untried == 0 { return known_move }
-
-  costs = ordering.costs(outlook)
-  while untried != 0 {
-    link = ordering.cheapest(untried, costs)
-    untried &= ~links.only(link)
-    deeper[0].follow(outlook, link)
-    if not @reaches(deeper[0], keys[link], reply_goal, edit deeper[1..], uses_book: true) {
-      return link
-    }
-  }
-
-  none
+  (known_move, untried)
 }

@@ -1,5 +1,10 @@
 // The table of solved positions: a hash table with open addressing, and one word for each entry.
+part proofs/verdicts
+
+import ./game { Rules }
 import ./labeling { Key }
+import ./perfect { can_force }
+import ./position { Position }
 
 // A search asks only whether the player to move can force this result.
 pub type Goal = at_least_a_draw | win
@@ -22,18 +27,52 @@ const initial_slots = 1024
 // Nothing is ever evicted. At least half of the slots are empty, so a search soon reaches one.
 pub type Table { slots: List<u64>, pub readonly size: Size } where slots.size.is_power_of_two()
 
-pub fn Table.new() -> Table { Table { slots: List.filled(initial_slots, empty), size: 0 } }
+pub spec fn Table.is_true(self, rules: Rules) -> Bool {
+  opaque
+
+  every entry in @slots { entry == empty or is_true_entry(rules, entry) }
+}
+
+pub spec fn stands_for(key: Key, rules: Rules, position: Position) -> Bool {
+  labeling.is_key_of(position, key) and perfect.is_on_board(rules, position)
+}
+
+pub fn Table.new() -> Table {
+  claim every rules: Rules { result.is_true(rules) }
+
+  Table { slots: List.filled(initial_slots, empty), size: 0 }
+}
 
 // Returns whether the player to move can reach the goal, or none if that isn't known yet.
 pub inline fn Table.reaches(self, key: Key, goal: Goal) -> Bool? {
+  claim every rules: Rules {
+    every position: Position {
+      if @is_true(rules) and stands_for(key, rules, position) and result is some(known) {
+        known == can_force(rules, position, goal)
+      }
+    }
+  }
+
   entry = @slots[find_slot(@slots, key)]
+  proof reading_is_right(entry, goal)
   if has_facts(entry, facts_for(goal, true)) { return true }
   if has_facts(entry, facts_for(goal, false)) { return false }
   none
 }
 
 pub fn Table.record(edit self, key: Key, goal: Goal, is_reached: Bool) {
+  claim every rules: Rules {
+    every position: Position {
+      if (old self).is_true(rules)
+          and stands_for(key, rules, position)
+          and is_reached == can_force(rules, position, goal) {
+        @is_true(rules)
+      }
+    }
+  }
+
   slot = find_slot(@slots, key)
+  proof recording_is_right(@slots[slot], key, goal, is_reached)
   if @slots[slot] == empty { @size += 1 }
   @slots[slot] |= (key << fact_bits) | facts_for(goal, is_reached)
   if @size > @slots.size / 2 { @grow() }
@@ -43,8 +82,12 @@ pub fn Table.record(edit self, key: Key, goal: Goal, is_reached: Bool) {
 pub inline fn Table.prefetch(self, key: Key) { @slots.prefetch(home_slot(@slots, key)) }
 
 fn Table.grow(edit self) {
+  claim every entry in @slots { entry == empty or (old @slots).has(entry) }
+
   var larger = List.filled(2 * @slots.size, empty)
   for entry in @slots {
+    invariant every moved in larger { moved == empty or @slots.has(moved) }
+
     if entry != empty { larger[find_slot(larger, entry >> fact_bits)] = entry }
   }
 

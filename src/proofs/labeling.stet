@@ -249,8 +249,11 @@ proof fn renamed_is_key(position: Position, colors: Colors, ranks: Row) {
   }
 }
 
-proof fn shared_key_means_alike(first: Position, second: Position, stored: Key) {
-  claim every there: Names {
+pub proof fn shared_key_means_alike(first: Position, second: Position, stored: Key) {
+  require is_key_of(first, stored), is_key_of(second, stored)
+  claim are_alike(first, second)
+
+  prove every there: Names {
     every back: Names {
       if is_key_under(there, first, stored) and is_key_under(back, second, stored) {
         are_alike(first, second)

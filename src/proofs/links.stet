@@ -60,3 +60,34 @@ pub proof fn only_joins(from: Dot, to: Dot) {
 pub proof fn counts_within(part: Links, whole: Links) {
   claim if is_within(part, whole) { part.count_ones() <= whole.count_ones() } by bits
 }
+
+pub proof fn changes_one(set: Links, link: Link) {
+  claim every other in 0..28 {
+    has(set | only(link), other) == (has(set, other) or other == link)
+      and has(set & ~only(link), other) == (has(set, other) and other != link)
+  } by bits
+}
+
+// It's the set's links from some link on.
+spec fn is_tail(remaining: Links, set: Links) -> Bool {
+  opaque
+
+  remaining == set & ~((remaining & (0 -% remaining)) -% 1)
+}
+
+proof fn starts_in_order(set: Links) {
+  claim is_tail(set, set) by bits
+  claim every link in 0..28 { link >= set.trailing_zeros() or not has(set, link) } by bits
+}
+
+proof fn goes_in_order(remaining: Links, set: Links) {
+  require remaining != 0, is_tail(remaining, set)
+
+  spec link = remaining.trailing_zeros()
+  spec rest = remaining & u32(remaining - 1)
+  claim is_tail(rest, set), link < rest.trailing_zeros() by bits
+  claim if link < max_links { has(set, link) } else { set >> max_links != 0 } by bits
+  claim every other in 0..28 {
+    not (link < other < rest.trailing_zeros() and has(set, other))
+  } by bits
+}

@@ -1,0 +1,81 @@
+// What the search knows as it goes through a position's moves.
+part of solver
+
+proof fn lists_safe_moves(rules: Rules, view: Outlook) {
+  require view.is_right(rules)
+
+  spec position = view.position
+  spec free = rules.free_links(position)
+  claim every link in 0..max_links {
+    links.has(view.mover.safe, link) == is_safe_move(rules, position, link)
+  } by {
+    if free != 0 {
+      outlook.safe_means_safe(rules, view.mover, movers(position), free, link)
+    }
+  }
+
+  claim free == perfect.left(rules, movers(position), waiters(position))
+
+  prove links.is_within(view.mover.safe, free)
+  prove free == perfect.left(rules, movers(position), waiters(position))
+}
+
+proof fn makes_safe_move(rules: Rules, view: Outlook, link: Link, goal: Goal) {
+  require view.is_right(rules), links.has(view.mover.safe, link)
+  claim links.has(rules.free_links(view.position), link),
+    not links.has(view.position.colored(), link)
+
+  spec next = view.position.after(link)
+  claim perfect.is_on_board(rules, next),
+    free_count(rules, next) == free_count(rules, view.position) - 1
+  claim keeps(rules, view.position, link, goal) == not can_force(rules, next, goal.for_opponent())
+
+  lists_safe_moves(rules, view)
+  perfect.turn_passes(rules, view.position, link)
+}
+
+proof fn needs_a_move(rules: Rules, position: Position, goal: Goal) {
+  require free_count(rules, position) > 0
+  claim can_force(rules, position, goal)
+    == any link in 0..max_links { keeps(rules, position, link, goal) }
+
+  prove rules.free_links(position) == perfect.left(rules, movers(position), waiters(position))
+}
+
+spec fn is_key_after(position: Position, link: Link, key: u64) -> Bool {
+  opaque
+
+  not links.has(position.colored(), link)
+    and key >> 56 == 0
+    and labeling.is_key_of(position.after(link), key)
+}
+
+spec fn has_key(view: Outlook, keys: [u64; max_links], link: Link) -> Bool {
+  not links.has(view.mover.safe, link) or is_key_after(view.position, link, keys[link])
+}
+
+// Of the links before `end`, only an untried one could keep the goal.
+spec fn is_sorted_out(solver: Solver, view: Outlook, goal: Goal, untried: Links, end: Int) -> Bool {
+  every link in 0..max_links {
+    if links.has(untried, link) {
+      links.has(view.mover.safe, link)
+    } else {
+      link >= end
+        or not solver.has_true_layers()
+        or not keeps(solver.rules, view.position, link, goal)
+    }
+  }
+}
+
+spec fn is_progress(
+  solver: Solver,
+  view: Outlook,
+  goal: Goal,
+  found: Link?,
+  untried: Links,
+  end: Int,
+) -> Bool {
+  link = found else return is_sorted_out(solver, view, goal, untried, end)
+  links.has(view.mover.safe, link)
+    and (keeps(solver.rules, view.position, link, goal) or not solver.has_true_layers())
+}
