@@ -91,3 +91,17 @@ proof fn goes_in_order(remaining: Links, set: Links) {
     not (link < other < rest.trailing_zeros() and has(set, other))
   } by bits
 }
+
+pub proof fn counts_one_fewer(set: Links, link: Link) {
+  require has(set, link)
+  claim (set & ~only(link)).count_ones() == set.count_ones() - 1 by bits
+}
+
+pub proof fn boards_nest(set: Links, smaller: DotCount, larger: DotCount) {
+  require smaller <= larger, is_within(set, among(smaller))
+  claim is_within(set, among(larger)) by bits
+}
+
+pub proof fn both_are_within(one: Links, other: Links, whole: Links) {
+  claim is_within(one | other, whole) == (is_within(one, whole) and is_within(other, whole))
+}

@@ -243,3 +243,50 @@ pub proof fn image_is_within(
   maps_both(names, part, whole, new_part, new_whole)
   same_count(names, part & ~whole, new_part & ~new_whole)
 }
+
+pub proof fn undoing_link(names: Names, link: links.Link) {
+  require is_naming(names)
+
+  spec source = link_image(undoing(names), link)
+  claim link_image(names, source) == link
+
+  undoing_maps(undoing(names), links.only(link), links.only(source))
+  prove undoing(undoing(names)) == names
+  has_one_image(names, links.only(source), links.only(link), links.only(link_image(names, source)))
+}
+
+pub proof fn stay_apart(names: Names, one: Links, other: Links, new_one: Links, new_other: Links) {
+  require is_naming(names),
+    maps(names, one, new_one),
+    maps(names, other, new_other),
+    one & other == 0
+  claim maps(names, one | other, new_one | new_other), new_one & new_other == 0
+
+  maps_both(names, one, other, new_one, new_other)
+  prove one & ~other == one
+  has_one_image(names, one, new_one, new_one & ~new_other)
+}
+
+pub proof fn stays_alike(start: Position, names: Names, from: Position, to: Position) {
+  require are_alike(start, from), renames(names, from, to)
+  claim are_alike(start, to)
+
+  prove every first: Names {
+    if renames(first, start, from) { are_alike(start, to) }
+  } by {
+    joined_renames(first, names, start, from, to)
+  }
+}
+
+pub proof fn stays_on_board(names: Names, dots: links.DotCount, from: Links, to: Links) {
+  require is_naming(names), every dot in dots..max_dots { names[dot] == dot }
+  require maps(names, from, to), links.is_within(from, links.among(dots))
+  claim links.is_within(to, links.among(dots))
+
+  prove every dot in 0..max_dots { (names[dot] < dots) == (dot < dots) } by {
+    prove names[dot] < dots or names[names[dot]] == names[dot]
+  }
+
+  links.board_joins(dots)
+  image_is_within(names, from, links.among(dots), to, links.among(dots))
+}
