@@ -132,7 +132,10 @@ pub fn locate(position: Position) -> (Int, Links) {
     renaming = taken.renaming()
     (new_red, new_blue) = (rename(red & ~only(link), renaming), rename(blue, renaming))
     proof if passed_its_check() {
-      stays_located(position, level, pattern, link, renaming, (red, blue), (new_red, new_blue))
+      can_go_on(position, level, pattern, link, (red, blue))
+      renames_set(level, pattern, link, renaming, red & ~only(link), new_red)
+      renames_set(level, pattern, link, renaming, blue, new_blue)
+      stays_located(position, level, pattern, link, (red, blue), (new_red, new_blue))
     }
 
     (pattern, red, blue) = (taken.target(), new_red, new_blue)

@@ -3,12 +3,16 @@
 // Red's links are one of the atlas's patterns. Each pattern has a sheet whose items are the other
 // links, with a bit for each set of them that Blue could have. So Blue's moves stay within a sheet,
 // and each of Red's moves is one renumbering of the next pattern's sheet.
+part proofs/endgame
+
 import masks
 import parallel
-import ./atlas { LinkMap, Step }
+import ./atlas { LinkMap, Step, has_bit, pattern_at }
 import ./game { Rules }
 import ./links { Link, Links, max_dots, max_links }
+import ./naming
 import ./packing { Extent }
+import ./perfect
 import ./position { Position }
 import ./sheet { ItemCount, Items, Row, blank, min_items }
 import ./shuffle { Goals }
@@ -33,16 +37,65 @@ inline fn Layer.sheet_at(self, start: Size) -> [Row] { @sheets[start..start + @s
 // Gives up the layer's memory, for another to use.
 pub fn Layer.into_space(take self) -> List<Row> { take @sheets }
 
-// Blue's links go by the pattern's names, and mustn't complete the figure.
-pub inline fn Layer.red_reaches(self, pattern: Int, blue: Links) -> Bool {
-  match @prospects[pattern] {
-    :misses => false
-    :reaches => true
-    :depends(start) => {
-      others = @span & ~atlas.patterns(@level)[pattern]
-      packing.is_marked(@sheet_at(start), others.count_ones(), as_items(blue, others))
+// The layer has the true answer for each of its positions. This is what's only tested.
+pub spec fn Layer.is_right(self, rules: Rules) -> Bool {
+  opaque
+
+  2 * @level <= links.among(rules.dots).count_ones() + 1 and every pattern: Int {
+    every blue: Links {
+      every items: Items {
+        if is_spot(rules, @level, pattern, blue, :blue)
+            and are_items(blue, @others(pattern), max_links, items)
+            and @prospects.get(pattern) is some(prospect)
+            and @marks(prospect, items) returns answer {
+          answer == perfect.red_forces(rules, pattern_at(@level, pattern), blue, :blue, @goal)
+        }
+      }
     }
   }
+}
+
+// Red has that pattern, it's that player's turn, and nobody has lost yet.
+pub spec fn is_spot(
+  rules: Rules,
+  level: Int,
+  pattern: Int,
+  blue: Links,
+  mover: position.Player,
+) -> Bool {
+  opaque
+
+  red = pattern_at(level, pattern)
+  atlas.is_pattern(level, pattern)
+    and red & blue == 0
+    and blue >> max_links == 0
+    and links.is_within(red | blue, links.among(rules.dots))
+    and red.count_ones() == level
+    and blue.count_ones() == level - Int(mover is :blue)
+    and not rules.has_figure(red)
+    and not rules.has_figure(blue)
+}
+
+pub spec fn Layer.gives(self, pattern: Int, blue: Links, answer: Bool) -> Bool {
+  every rules: Rules {
+    if @is_right(rules) and is_spot(rules, @level, pattern, blue, :blue) {
+      answer == perfect.red_forces(rules, pattern_at(@level, pattern), blue, :blue, @goal)
+    }
+  }
+}
+
+inline fn Layer.marks(self, prospect: Prospect, blue: Items) -> Bool {
+  :depends(start) = prospect else return prospect is :reaches
+  packing.is_marked(@sheet_at(start), @span.count_ones() - @level, blue)
+}
+
+// Blue's links go by the pattern's names, and mustn't complete the figure.
+pub inline fn Layer.red_reaches(self, pattern: Int, blue: Links) -> Bool {
+  claim @gives(pattern, blue, result)
+
+  others = @span & ~atlas.patterns(@level)[pattern]
+  prove others == @others(pattern)
+  @marks(@prospects[pattern], as_items(blue, others))
 }
 
 // Asks the same about the position after one of Red's steps, with the renaming worked out once.
@@ -50,16 +103,37 @@ pub inline fn Layer.red_reaches(self, pattern: Int, blue: Links) -> Bool {
 pub type Probe { prospect: Prospect, items: LinkMap }
 
 pub simd fn Layer.probe(self, step: Step) -> Probe {
+  claim @is_probe(step, result)
+
   others = @span & ~atlas.patterns(@level)[step.target()]
   var items = step.renaming()
-  for link in 0..max_links { items[link] = u8(item_of(items[link], others)) }
+  spec renaming = items
+  for link in 0..max_links {
+    invariant every at in 0..max_links {
+      items[at] == if at < link { item_of(renaming[at] % 28, others) } else { renaming[at] }
+    }
+
+    items[link] = u8(item_of(items[link], others))
+  }
+
   Probe { prospect: @prospects[step.target()], items }
 }
 
 // Blue's links go by their names before the step.
 pub inline fn Layer.red_reaches_by(self, probe: Probe, blue: Links) -> Bool {
-  :depends(start) = probe.prospect else return probe.prospect is :reaches
-  packing.is_marked(@sheet_at(start), @span.count_ones() - @level, atlas.rename(blue, probe.items))
+  claim every step: Step {
+    every renamed: Links {
+      if @is_probe(step, probe)
+          and naming.is_naming(step.names())
+          and naming.maps(step.names(), blue, renamed) {
+        @gives(step.target(), renamed, result)
+      }
+    }
+  } by {
+    probe_finds_items(self, step, probe, blue, renamed, atlas.rename(blue, probe.items))
+  }
+
+  @marks(probe.prospect, atlas.rename(blue, probe.items))
 }
 
 // The order in which links become items. Any order gives the same answers. This one was found by a
@@ -85,8 +159,17 @@ fn list_earlier() -> [Links; max_links] {
 inline fn item_of(link: Link, others: Links) -> Int { (others & earlier[link]).count_ones() }
 
 inline fn as_items(set: Links, others: Links) -> Items {
+  claim if set >> max_links == 0 { are_items(set, others, max_links, result) }
+
   var items: Items = 0
-  links.for_each(set, link => { items |= u32(1) << item_of(link, others) })
+  links.for_each(set, link => {
+    invariant set >> max_links != 0 or are_items(set, others, link, items)
+
+    item = item_of(link, others)
+    proof if item < 32 { atlas.sets_one_bit(items, item) }
+    items |= u32(1) << item
+  })
+
   items
 }
 
@@ -108,8 +191,26 @@ pub fn Endgame.new(rules: Rules) -> Endgame {
   }
 }
 
+// This is only tested too.
+pub spec fn Endgame.is_right(self, rules: Rules) -> Bool {
+  opaque
+
+  every level, flags in @playable {
+    every pattern, is_playable in flags {
+      red = pattern_at(level, pattern)
+      not links.is_within(red, links.among(rules.dots)) or is_playable != rules.has_figure(red)
+    }
+  }
+}
+
 // Returns whether the pattern fits the board, and doesn't contain the figure.
 pub inline fn Endgame.is_playable(self, level: Int, pattern: Int) -> Bool {
+  claim every rules: Rules {
+    if @is_right(rules) and links.is_within(pattern_at(level, pattern), links.among(rules.dots)) {
+      result != rules.has_figure(pattern_at(level, pattern))
+    }
+  }
+
   @playable[level][pattern]
 }
 

@@ -103,3 +103,21 @@ test "for any figure, each layer follows from the next" (size: u8, goal: Goal, s
   var rng = random.new(seed)
   _ = expect_layers_follow(random_rules(6 + size % 2, edit rng), goal, edit rng)
 }
+
+test "a pattern is playable exactly when it fits the board and lacks the figure" (
+  dots: links.DotCount,
+  seed: u64,
+) {
+  set_time_limit(120s)
+  var rng = random.new(seed)
+  rules = random_rules(dots, edit rng)
+  endgame = Endgame.new(rules)
+  for level in 0..endgame.playable.size {
+    for _ in 0..20 {
+      pattern = rng.below(atlas.patterns(level).size)
+      red = atlas.patterns(level)[pattern]
+      expect endgame.is_playable(level, pattern)
+        == (red <= links.among(dots) and not rules.copies.any(placed => placed & red == placed))
+    }
+  }
+}

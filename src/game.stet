@@ -41,7 +41,7 @@ pub type Game {
   pub readonly position: Position,
   pub readonly ending: Ending?,
 }
-  claim perfect.is_on_board(@rules, @position)
+  claim perfect.is_on_board(@rules, @position) and @position.is_in_turn()
 
   // A loss comes with a whole figure, all of it in the loser's color.
   claim if @ending is some(:loss(loser, completed)) {
@@ -83,6 +83,7 @@ pub fn Game.play(edit self, link: Link) {
   if links.has(@position.colored(), link) { fail Refusal.already_colored }
 
   mover = @position.mover()
+  proof perfect.turn_passes(@rules, @position, link)
   @position = @position.after(link)
   own = @position.links_of(mover)
   if @rules.copies.first_where(placed => links.is_within(placed, own)) is some(completed) {

@@ -1,10 +1,14 @@
 // Searches the few moves that lead up to a solved layer of the endgame.
-import ./atlas
-import ./endgame { Endgame, Layer, Probe }
+part proofs/opening
+
+import ./atlas { pattern_at, step_at }
+import ./endgame { Endgame, Layer, Probe, is_spot }
 import ./game { Rules }
 import ./labeling
-import ./links { Link, Links }
-import ./position { Position }
+import ./links { Link, Links, has, is_within, max_links, only }
+import ./naming
+import ./perfect { red_forces }
+import ./position { Player, Position }
 import ./sheet { Row }
 import ./verdicts { Table }
 
@@ -16,7 +20,13 @@ pub type Opening { pub readonly layer: Layer, habits: List<List<Habits>> }
 data Habits { red: List<Move> = [], blue: List<Move> = [], probes: List<Probe> = [] }
 data Move { link: u8, first_place: u8, successes: u32 = 0 }
 
+pub spec fn Opening.has_right_habits(self, rules: Rules) -> Bool {
+  are_right(@habits, rules, @layer)
+}
+
 pub fn Opening.new(take layer: Layer) -> Opening {
+  claim identical(result.layer, layer), every rules: Rules { result.has_right_habits(rules) }
+
   habits = List.filled_by(layer.level, level => List.filled(atlas.patterns(level).size, Habits {}))
   Opening { layer, habits }
 }
@@ -36,9 +46,22 @@ pub fn Opening.red_reaches(
   edit solved: Table,
 ) -> Bool {
   require @covers(position)
+  claim identical(@layer, old @layer)
+  claim if is_sound(rules, endgame, @layer)
+      and (old self).has_right_habits(rules)
+      and (old solved).is_true(rules)
+      and perfect.is_open(rules, position) {
+    result == red_forces(rules, position.red, position.blue, position.mover(), @layer.goal)
+      and @has_right_habits(rules)
+      and solved.is_true(rules)
+  }
 
   (pattern, blue) = atlas.locate(position)
   spot = Spot { level: position.red.count_ones(), pattern, blue }
+  proof if atlas.passed_its_check() and perfect.is_open(rules, position) {
+    located_is_same(rules, position, spot, @layer.goal)
+  }
+
   search = Search { rules, endgame, layer: @layer }
   if position.mover() is :red {
     search.red_to_move(spot, edit @habits, edit solved)
@@ -63,12 +86,19 @@ inline fn Search.red_to_move(
   edit habits: [List<Habits>],
   edit solved: Table,
 ) -> Bool {
+  spec is_ready = @is_ready(spot, :red, old habits, old solved)
+  claim if is_ready { @is_answer(spot, :red, result) and @knows(habits, solved) }
+  claim if is_ready { leaves_earlier(old habits, habits, 2 * spot.level) }
+
   // One move from the layer, trying the moves is quicker than labeling.
   if spot.level + 1 == @layer.level {
-    return @try_last_moves(spot, edit habits[spot.level][spot.pattern])
+    is_reached = @try_last_moves(spot, edit habits[spot.level][spot.pattern])
+    proof changes_one_habit(self, old habits, habits, spot)
+    return is_reached
   }
 
   key = spot.key()
+  proof if is_ready { spot_is_position(self, spot, :red) }
   if solved.reaches(key, @layer.goal) is some(known) { return known }
   is_reached = @try_red_moves(spot, edit habits, edit solved)
   solved.record(key, @layer.goal, is_reached)
@@ -81,9 +111,14 @@ inline fn Search.blue_to_move(
   edit habits: [List<Habits>],
   edit solved: Table,
 ) -> Bool {
+  spec is_ready = @is_ready(spot, :blue, old habits, old solved)
+  claim if is_ready { @is_answer(spot, :blue, result) and @knows(habits, solved) }
+  claim if is_ready { leaves_earlier(old habits, habits, 2 * spot.level - 1) }
+
   if spot.level == @layer.level { return @layer.red_reaches(spot.pattern, spot.blue) }
 
   (key, blues_goal) = (spot.key(), @layer.goal.for_opponent())
+  proof if is_ready { spot_is_position(self, spot, :blue) }
   if solved.reaches(key, blues_goal) is some(known) { return not known }
   is_reached = @try_blue_moves(spot, edit habits, edit solved)
   solved.record(key, blues_goal, not is_reached)
@@ -96,11 +131,27 @@ simd fn Search.try_red_moves(
   edit habits: [List<Habits>],
   edit solved: Table,
 ) -> Bool {
+  spec is_ready = @is_ready(spot, :red, old habits, old solved) and spot.level + 1 < @layer.level
+  claim if is_ready { @is_answer(spot, :red, result) and @knows(habits, solved) }
+  claim if is_ready { leaves_earlier(old habits, habits, 2 * spot.level) }
+
   Spot { level, pattern, blue } = spot
   if habits[level][pattern].red.is_empty() { habits[level][pattern].red = @red_moves(spot) }
 
+  proof changes_one_habit(self, old habits, habits, spot)
+  proof if is_ready { needs_a_move(self, spot, :red) }
+  spec moves = habits[level][pattern].red
+  prove if is_ready { lists_reds(moves, @rules, pattern_at(level, pattern)) }
   for index in 0..habits[level][pattern].red.size {
+    invariant if is_ready {
+      @knows(habits, solved)
+        and leaves_earlier(old habits, habits, 2 * level)
+        and habits_at(habits, level, pattern).red == moves
+        and every i in 0..index { not @works(spot, :red, moves[i].link) }
+    }
+
     link: Link = habits[level][pattern].red[index].link
+    prove if is_ready { moves[index].link == link and is_listed(moves, link) }
     if links.has(blue, link) { continue }
     step = atlas.step(level, pattern, link)
     next = Spot {
@@ -109,8 +160,32 @@ simd fn Search.try_red_moves(
       blue: atlas.rename(blue, step.renaming()),
     }
 
-    if @blue_to_move(next, edit habits, edit solved) {
+    proof if is_ready {
+      atlas.renames_set(level, pattern, link, step.renaming(), blue, next.blue)
+      red_moves_on(self, spot, link, next)
+    }
+
+    spec earlier = habits
+    is_reached = @blue_to_move(next, edit habits, edit solved)
+    proof if is_ready {
+      prove keeps_lists(earlier, habits, 2 * level + 1, level, pattern)
+      unfold keeps_lists(earlier, habits, 2 * level + 1, level, pattern)
+      still_leaves_earlier(old habits, earlier, habits, 2 * level)
+    }
+
+    if is_reached {
+      spec before = habits
       promote(edit habits[level][pattern].red, index)
+      proof changes_one_habit(self, before, habits, spot)
+      prove if is_ready {
+        lists_reds(habits_at(habits, level, pattern).red, @rules, pattern_at(level, pattern))
+      }
+
+      prove if is_ready {
+        habits_at(habits, level, pattern).is_right(@rules, @layer, level, pattern)
+      }
+
+      proof if is_ready { still_leaves_earlier(old habits, before, habits, 2 * level) }
       return true
     }
   }
@@ -119,24 +194,76 @@ simd fn Search.try_red_moves(
 }
 
 inline fn Search.try_last_moves(self, spot: Spot, edit habits: Habits) -> Bool {
+  spec is_ready = @is_at(spot, :red)
+    and spot.level + 1 == @layer.level
+    and (old habits).is_right(@rules, @layer, spot.level, spot.pattern)
+  claim if is_ready {
+    @is_answer(spot, :red, result) and habits.is_right(@rules, @layer, spot.level, spot.pattern)
+  }
+
+  claim habits.blue == old habits.blue
+
   if habits.red.is_empty() {
     habits.red = @red_moves(spot)
     habits.probes =
       habits.red.map(move => @layer.probe(atlas.step(spot.level, spot.pattern, move.link)))
   }
 
-  index = habits.red.find_where(
-    move => not links.has(spot.blue, move.link)
-      and @layer.red_reaches_by(habits.probes[move.first_place], spot.blue)
-  ) else return false
+  prove if is_ready { habits.is_right(@rules, @layer, spot.level, spot.pattern) }
+  index = @find_last_move(spot, habits) else return false
   promote(edit habits.red, index)
   true
 }
 
+inline fn Search.find_last_move(self, spot: Spot, habits: Habits) -> Int? {
+  spec is_ready = @is_at(spot, :red)
+    and spot.level + 1 == @layer.level
+    and lists_reds(habits.red, @rules, pattern_at(spot.level, spot.pattern))
+    and habits.has_probes(@layer, spot.level, spot.pattern)
+  claim if is_ready { @is_answer(spot, :red, result is not none) }
+
+  proof if is_ready { needs_a_move(self, spot, :red) }
+  for index, move in habits.red {
+    invariant if is_ready {
+      every i in 0..index { not @works(spot, :red, habits.red[i].link) }
+    }
+
+    if has(spot.blue, move.link) { continue }
+    is_reached = @layer.red_reaches_by(habits.probes[move.first_place], spot.blue)
+    prove if is_ready { is_reached == @works(spot, :red, move.link) } by {
+      taken = step_at(spot.level, spot.pattern, move.link)
+      next = Spot {
+        level: @layer.level,
+        pattern: taken.target(),
+        blue: atlas.set_after(spot.level, spot.pattern, move.link, spot.blue),
+      }
+
+      red_moves_on(self, spot, move.link, next)
+      prove @layer.gives(next.pattern, next.blue, is_reached)
+    }
+
+    if is_reached { return index }
+  }
+
+  none
+}
+
 fn Search.red_moves(self, spot: Spot) -> List<Move> {
+  spec red = pattern_at(spot.level, spot.pattern)
+  claim if @is_at(spot, :red) { lists_reds(result, @rules, red) }
+  claim every i, move in result { move.first_place == i }
+
   var safe: Links = 0
   links.for_each(links.among(@rules.dots) & ~spot.red(), link => {
+    invariant if @is_at(spot, :red) {
+      every done in 0..max_links {
+        has(safe, done) == (done < link and suits_red(@rules, red, done))
+      }
+    }
+
     target = atlas.step(spot.level, spot.pattern, link).target()
+    proof links.changes_one(safe, link)
+    proof if @is_at(spot, :red) { target_is_same(self, spot, link) }
     if @endgame.is_playable(spot.level + 1, target) { safe |= links.only(link) }
   })
 
@@ -149,17 +276,57 @@ simd fn Search.try_blue_moves(
   edit habits: [List<Habits>],
   edit solved: Table,
 ) -> Bool {
+  spec is_ready = @is_ready(spot, :blue, old habits, old solved) and spot.level < @layer.level
+  claim if is_ready { @is_answer(spot, :blue, result) and @knows(habits, solved) }
+  claim if is_ready { leaves_earlier(old habits, habits, 2 * spot.level - 1) }
+
   Spot { level, pattern, blue } = spot
   if habits[level][pattern].blue.is_empty() {
     habits[level][pattern].blue = moves_among(links.among(@rules.dots) & ~spot.red())
   }
 
-  barred = blue | completing(@rules, blue)
+  losing = completing(@rules, blue)
+  proof changes_one_habit(self, old habits, habits, spot)
+  proof if is_ready { needs_a_move(self, spot, :blue) }
+  spec moves = habits[level][pattern].blue
+  prove if is_ready { lists_blues(moves, @rules, pattern_at(level, pattern)) }
   for index in 0..habits[level][pattern].blue.size {
+    invariant if is_ready {
+      @knows(habits, solved)
+        and leaves_earlier(old habits, habits, 2 * level - 1)
+        and habits_at(habits, level, pattern).blue == moves
+        and every i in 0..index { not @works(spot, :blue, moves[i].link) }
+    }
+
     link: Link = habits[level][pattern].blue[index].link
-    if links.has(barred, link) { continue }
-    if not @red_to_move(Spot { ..spot, blue: blue | links.only(link) }, edit habits, edit solved) {
+    prove if is_ready { moves[index].link == link and is_listed(moves, link) }
+
+    if has(blue, link) or has(losing, link) { continue }
+    proof if is_ready { blue_moves_on(self, spot, link) }
+    spec earlier = habits
+    is_reached = @red_to_move(Spot { ..spot, blue: blue | only(link) }, edit habits, edit solved)
+    proof if is_ready {
+      prove keeps_lists(earlier, habits, 2 * level, level, pattern)
+      unfold keeps_lists(earlier, habits, 2 * level, level, pattern)
+      still_leaves_earlier(old habits, earlier, habits, 2 * level - 1)
+    }
+
+    if not is_reached {
+      spec before = habits
       promote(edit habits[level][pattern].blue, index)
+      proof changes_one_habit(self, before, habits, spot)
+      prove if is_ready {
+        lists_blues(habits_at(habits, level, pattern).blue, @rules, pattern_at(level, pattern))
+      }
+
+      prove if is_ready {
+        habits_at(habits, level, pattern).is_right(@rules, @layer, level, pattern)
+      }
+
+      proof if is_ready {
+        still_leaves_earlier(old habits, before, habits, 2 * level - 1)
+      }
+
       return false
     }
   }
@@ -169,9 +336,21 @@ simd fn Search.try_blue_moves(
 
 // Returns the links that would complete the figure for a player who has these.
 inline fn completing(rules: Rules, own: Links) -> Links {
+  claim if not rules.has_figure(own) {
+    every link in 0..max_links { has(result, link) == rules.has_figure(own | only(link)) }
+  }
+
+  proof needs_enough_links(rules, own)
   if own.count_ones() + 1 < rules.figure.shape.count_ones() { return 0 }
   var found: Links = 0
-  for placed in rules.copies {
+  for _at, placed in rules.copies {
+    invariant if not rules.has_figure(own) {
+      every link in 0..max_links {
+        has(found, link) == any i in 0.._at { is_within(rules.copies[i], own | only(link)) }
+      }
+    }
+
+    proof finds_last_link(found, placed, own)
     rest = placed & ~own
     found |= if rest & (rest -% 1) == 0 { rest } else { 0 }  // It's the only link left.
   }
@@ -180,15 +359,32 @@ inline fn completing(rules: Rules, own: Links) -> Links {
 }
 
 fn moves_among(choices: Links) -> List<Move> {
+  claim every link in 0..max_links { is_listed(result, link) == has(choices, link) }
+  claim every i, move in result { move.first_place == i }
+
   var moves = List<Move>()
-  links.for_each(choices, link => moves.push(Move { link: u8(link), first_place: u8(moves.size) }))
+  links.for_each(choices, link => {
+    invariant every done in 0..max_links {
+      is_listed(moves, done) == (done < link and has(choices, done))
+    }
+
+    invariant every i, move in moves { move.first_place == i }
+
+    moves.push(Move { link: u8(link), first_place: u8(moves.size) })
+  })
+
   moves
 }
 
 inline fn promote(edit moves: [Move], index: Int) {
+  claim have_same_moves(old moves, moves)
+  claim every link in 0..max_links { is_listed(moves, link) == is_listed(old moves, link) }
+
   moves[index].successes += 1
   var at = index
   while at > 0 and moves[at].successes >= moves[at - 1].successes {
+    invariant have_same_moves(old moves, moves)
+
     moves.swap(at, at - 1)
     at -= 1
   }

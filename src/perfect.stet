@@ -4,7 +4,7 @@ part proofs/perfect
 import ./game { Rules }
 import ./links { Dot, DotCount, Link, Links, has, is_within, joins, max_dots, max_links, only }
 import ./naming { Names, are_alike, is_naming, joined, maps, renames, swapping }
-import ./position { Position }
+import ./position { Player, Position }
 import ./verdicts { Goal }
 
 pub spec fn left(rules: Rules, own: Links, other: Links) -> Links {
@@ -39,9 +39,18 @@ pub spec fn is_on_board(rules: Rules, position: Position) -> Bool {
   is_within(position.colored(), links.among(rules.dots))
 }
 
+pub spec fn red_forces(rules: Rules, red: Links, blue: Links, mover: Player, goal: Goal) -> Bool {
+  if mover is :red {
+    forces(rules, red, blue, goal)
+  } else {
+    not forces(rules, blue, red, goal.for_opponent())
+  }
+}
+
 // Nobody has lost yet.
 pub spec fn is_open(rules: Rules, position: Position) -> Bool {
   is_on_board(rules, position)
+    and position.is_in_turn()
     and not rules.has_figure(position.red)
     and not rules.has_figure(position.blue)
 }

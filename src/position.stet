@@ -24,6 +24,11 @@ pub fn Position.mover(self) -> Player {
   if @colored().count_ones() % 2 == 0 { :red } else { :blue }
 }
 
+// The players have taken turns.
+pub spec fn Position.is_in_turn(self) -> Bool {
+  @red.count_ones() == (@colored().count_ones() + 1) / 2
+}
+
 // Returns the position after the player to move colors the link.
 pub inline fn Position.after(self, link: Link) -> Position {
   require not links.has(@colored(), link)

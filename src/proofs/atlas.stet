@@ -126,6 +126,8 @@ spec fn is_sound(charted: [Level]) -> Bool {
   }
 }
 
+pub spec fn is_pattern(level: Int, pattern: Int) -> Bool { is_listed(levels, level, pattern) }
+
 // These two are `patterns` and `step`, with a value for any arguments.
 pub spec fn pattern_at(level: Int, pattern: Int) -> Links { pattern_in(levels, level, pattern) }
 
@@ -165,23 +167,98 @@ proof fn starts_located(position: Position) {
   prove naming.renames(naming.unchanged(), position, position)
 }
 
-pub proof fn stays_located(
-  position: Position,
+// What a set of links is called after a step.
+pub spec fn set_after(level: Int, pattern: Int, link: Link, set: Links) -> Links {
+  opaque
+  spec names = step_at(level, pattern, link).names()
+  claim if can_step(level, pattern, link) and set >> max_links == 0 {
+    is_naming(names) and maps(names, set, result)
+  } by {
+    step_is_sound(level, pattern, link)
+  }
+
+  given = step_at(level, pattern, link).names()
+  if is_naming(given) and set >> max_links == 0 { naming.image(given, set) } else { 0 }
+}
+
+pub spec fn can_step(level: Int, pattern: Int, link: Link) -> Bool {
+  passed_its_check()
+    and is_pattern(level, pattern)
+    and level < max_level
+    and not has(pattern_at(level, pattern), link)
+}
+
+proof fn step_is_sound(level: Int, pattern: Int, link: Link) {
+  require can_step(level, pattern, link)
+  claim is_sound_step(levels, level, pattern, link),
+    is_naming(step_at(level, pattern, link).names())
+
+  unfold is_sound(levels)
+  unfold step_at(level, pattern, link)
+  unfold is_sound_step(levels, level, pattern, link)
+}
+
+pub proof fn renames_set(
   level: Int,
   pattern: Int,
   link: Link,
   map: LinkMap,
+  set: Links,
+  mapped: Links,
+) {
+  spec names = step_at(level, pattern, link).names()
+
+  require every each in 0..max_links { is_renamed(names, each, map[each]) }
+  require can_step(level, pattern, link),
+    set >> max_links == 0,
+    is_mapped(set, map, max_links, mapped)
+
+  claim mapped == set_after(level, pattern, link, set)
+
+  step_is_sound(level, pattern, link)
+  mapped_is_image(names, map, set, mapped)
+  naming.has_one_image(names, set, mapped, set_after(level, pattern, link, set))
+}
+
+pub proof fn step_locates(position: Position, level: Int, pattern: Int, link: Link) {
+  require can_step(level, pattern, link), position.red == pattern_at(level, pattern) | only(link)
+
+  spec blue = set_after(level, pattern, link, position.blue)
+  claim is_located(position, level + 1, step_at(level, pattern, link).target(), 0, blue)
+
+  prove naming.renames(naming.unchanged(), position, position), only(link).count_ones() == 1
+  rest = set_after(level, pattern, link, only(link) & ~only(link))
+  stays_located(position, level, pattern, link, (only(link), position.blue), (rest, blue))
+  prove rest == 0
+}
+
+proof fn can_go_on(position: Position, level: Int, pattern: Int, link: Link, from: (Links, Links)) {
+  require passed_its_check(),
+    is_located(position, level, pattern, from.0, from.1),
+    has(from.0, link),
+    level < max_level
+  claim can_step(level, pattern, link),
+    (from.0 & ~only(link)) >> max_links == 0,
+    from.1 >> max_links == 0
+
+  unfold is_located(position, level, pattern, from.0, from.1)
+}
+
+proof fn stays_located(
+  position: Position,
+  level: Int,
+  pattern: Int,
+  link: Link,
   from: (Links, Links),
   to: (Links, Links),
 ) {
   spec taken = step_at(level, pattern, link)
 
-  require passed_its_check()
-  require is_located(position, level, pattern, from.0, from.1), has(from.0, link), level < max_level
-  require every each in 0..max_links { is_renamed(taken.names(), each, map[each]) }
-  require (from.0 | from.1) >> max_links != 0
-    or (is_mapped(from.0 & ~only(link), map, max_links, to.0)
-      and is_mapped(from.1, map, max_links, to.1))
+  require can_step(level, pattern, link),
+    is_located(position, level, pattern, from.0, from.1),
+    has(from.0, link)
+  require to.0 == set_after(level, pattern, link, from.0 & ~only(link)),
+    to.1 == set_after(level, pattern, link, from.1)
 
   claim is_located(position, level + 1, taken.target(), to.0, to.1)
   claim to.0.count_ones() == from.0.count_ones() - 1
@@ -189,17 +266,12 @@ pub proof fn stays_located(
   unfold is_located(position, level, pattern, from.0, from.1)
   (names, rest) = (taken.names(), from.0 & ~only(link))
   (grown, target) = (pattern_at(level, pattern) | only(link), pattern_at(level + 1, taken.target()))
-  prove is_sound(levels)
-  unfold is_sound(levels)
   unfold step_at(level, pattern, link)
-  prove not has(pattern_at(level, pattern), link)
-  prove is_sound_step(levels, level, pattern, link)
+  step_is_sound(level, pattern, link)
   unfold is_sound_step(levels, level, pattern, link)
   prove grown | rest == pattern_at(level, pattern) | from.0, grown & rest == 0
   links.counts_one_fewer(from.0, link)
-  prove (from.0 | from.1) >> max_links == 0, rest >> max_links == 0, from.1 >> max_links == 0
-  mapped_is_image(names, map, rest, to.0)
-  mapped_is_image(names, map, from.1, to.1)
+  can_go_on(position, level, pattern, link, from)
   naming.same_count(names, rest, to.0)
   naming.stay_apart(names, grown, rest, target, to.0)
   naming.stay_apart(names, grown | rest, from.1, target | to.0, to.1)

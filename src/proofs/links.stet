@@ -105,3 +105,8 @@ pub proof fn boards_nest(set: Links, smaller: DotCount, larger: DotCount) {
 pub proof fn both_are_within(one: Links, other: Links, whole: Links) {
   claim is_within(one | other, whole) == (is_within(one, whole) and is_within(other, whole))
 }
+
+pub proof fn counts_apart(one: Links, other: Links) {
+  require one & other == 0
+  claim (one | other).count_ones() == one.count_ones() + other.count_ones() by bits
+}

@@ -175,9 +175,13 @@ pub proof fn turn_passes(rules: Rules, position: Position, link: Link) {
   claim movers(next) == waiters(position), waiters(next) == movers(position) | only(link)
   claim rules.free_links(next) == free & ~only(link)
   claim rules.free_links(next).count_ones() == free.count_ones() - 1
+  claim next.is_in_turn() == position.is_in_turn()
   claim is_on_board(rules, next) == is_on_board(rules, position)
 
   prove next.colored() == position.colored() | only(link)
+  links.counts_apart(position.red, only(link))
+  links.counts_apart(position.colored(), only(link))
+  prove only(link).count_ones() == 1
   takes_one(rules, position.red, position.blue, link)
 }
 
@@ -186,4 +190,55 @@ pub proof fn figure_stays(rules: Rules, own: Links, grown: Links) {
   claim rules.has_figure(grown)
 
   prove every placed in rules.copies { not is_within(placed, own) or is_within(placed, grown) }
+}
+
+pub proof fn alike_means_same_figures(rules: Rules, first: Position, second: Position) {
+  require are_alike(first, second), is_on_board(rules, first), is_on_board(rules, second)
+
+  spec is_same =
+    looks_same(rules, first.red, second.red) and looks_same(rules, first.blue, second.blue)
+  claim is_same
+
+  prove every names: Names {
+    if renames(names, first, second) { is_same }
+  } by {
+    image_looks_same(rules, names, first.red, second.red)
+    image_looks_same(rules, names, first.blue, second.blue)
+  }
+}
+
+pub spec fn looks_same(rules: Rules, one: Links, other: Links) -> Bool {
+  rules.has_figure(one) == rules.has_figure(other) and one.count_ones() == other.count_ones()
+}
+
+proof fn image_looks_same(rules: Rules, names: Names, from: Links, to: Links) {
+  require is_naming(names), maps(names, from, to)
+  require is_within(from, links.among(rules.dots)), is_within(to, links.among(rules.dots))
+  claim looks_same(rules, from, to)
+
+  naming.undoing_maps(names, from, to)
+  naming.same_count(names, from, to)
+  figure_moves(rules, names, from, to)
+  figure_moves(rules, naming.undoing(names), to, from)
+}
+
+pub proof fn figure_has_its_links(rules: Rules, own: Links) {
+  require rules.has_figure(own)
+
+  spec shape = rules.figure.shape
+  claim own.count_ones() >= shape.count_ones()
+
+  prove every placed in rules.copies {
+    if is_within(placed, own) { own.count_ones() >= shape.count_ones() }
+  } by {
+    links.counts_within(placed, own)
+    prove naming.is_copy(shape, placed)
+    prove every names: Names {
+      if is_naming(names) and maps(names, shape, placed) {
+        shape.count_ones() == placed.count_ones()
+      }
+    } by {
+      naming.same_count(names, shape, placed)
+    }
+  }
 }
