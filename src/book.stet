@@ -17,7 +17,7 @@ const later_layer_gap = 3
 
 // For each of Red's goals, earlier layers come first.
 //
-// The layers are only tested, so `was_right` tells proofs whether every answer so far was true.
+// Solving a layer is only tested, so `was_right` tells proofs whether all those so far were right.
 pub type Book {
   scope: Scope,
   endgame: Endgame?,
@@ -26,6 +26,21 @@ pub type Book {
 }
 
 pub spec fn Book.is_unused(self) -> Bool { @was_right and @openings.is_empty() }
+
+pub spec fn Book.has_right_layers(self, rules: Rules) -> Bool {
+  every kept in @openings {
+    @endgame is some(endgame) and opening.is_sound(rules, endgame, kept.layer)
+  }
+}
+
+spec fn have_right_habits(openings: [Opening], rules: Rules) -> Bool {
+  every kept in openings { kept.has_right_habits(rules) }
+}
+
+// All that the searches have stored is right.
+pub spec fn Book.knows(self, rules: Rules, solved: Table) -> Bool {
+  have_right_habits(@openings, rules) and solved.is_true(rules)
+}
 
 pub fn Book.new(scope: Scope) -> Book {
   claim result.is_unused()
@@ -41,47 +56,37 @@ pub fn Book.reaches(
   goal: Goal,
   edit solved: Table,
 ) -> Bool? {
-  claim @was_right == (old @was_right and is_right(result, rules, position, goal, solved))
-  claim if (old self).is_unused()
-      and rules.free_links(position).count_ones() < 15
-      and (old solved).is_true(rules) {
-    @is_unused()
+  claim @was_right == (old @was_right and @has_right_layers(rules))
+  claim if @was_right and (old self).knows(rules, old solved) and perfect.is_open(rules, position) {
+    @knows(rules, solved) and (result is none or result == perfect.can_force(rules, position, goal))
   }
 
-  spec was_right = @was_right
-  answer = @look_up(rules, position, goal, edit solved)
-  @was_right = proof_only(was_right and is_right(answer, rules, position, goal, solved))
-  answer
-}
+  // A late position needs no layers.
+  claim if (old self).is_unused() and rules.free_links(position).count_ones() < 15 { @is_unused() }
 
-pub spec fn is_right(
-  answer: Bool?,
-  rules: Rules,
-  position: Position,
-  goal: Goal,
-  solved: Table,
-) -> Bool {
-  solved.is_true(rules) and (answer is none or answer == perfect.can_force(rules, position, goal))
-}
-
-inline fn Book.look_up(
-  edit self,
-  rules: Rules,
-  position: Position,
-  goal: Goal,
-  edit solved: Table,
-) -> Bool? {
   is_reds_turn = position.mover() is :red
   reds_goal = if is_reds_turn { goal } else { goal.for_opponent() }
-  index = @openings.find_where(kept => kept.layer.goal == reds_goal and kept.covers(position))
-    else try @add_opening(rules, position, reds_goal)
+  found = @openings.find_where(kept => kept.layer.goal == reds_goal and kept.covers(position))
+    else @add_opening(rules, position, reds_goal)
 
+  @was_right = proof_only(@was_right and @has_right_layers(rules))
+  index = try found
   endgame = @endgame else panic("an opening was made without an endgame")
   @openings[index].red_reaches(position, rules, endgame, edit solved) == is_reds_turn
 }
 
 // Returns its index, or none if the position doesn't need one.
 fn Book.add_opening(edit self, rules: Rules, position: Position, reds_goal: Goal) -> Int? {
+  claim @was_right == old @was_right
+  claim if have_right_habits(old @openings, rules) { have_right_habits(@openings, rules) }
+  claim if result is some(at) {
+    @openings.get(at) is some(added) and added.layer.goal == reds_goal
+  }
+
+  claim if rules.free_links(position).count_ones() < min_free_links {
+    result is none and identical(self, old self)
+  }
+
   if rules.free_links(position).count_ones() < min_free_links { return none }
 
   // Sheets double in size with each earlier level, while the opening has ever fewer positions.
@@ -97,6 +102,9 @@ fn Book.add_opening(edit self, rules: Rules, position: Position, reds_goal: Goal
   var layer = endgame.last_layer(reds_goal)
   largest = List.filled_by(layer.level - level, n => endgame.layer_size(level + n)).max() else 0
   while layer.level > level {
+    invariant layer.goal == reds_goal
+    invariant if have_right_habits(old @openings, rules) { have_right_habits(@openings, rules) }
+
     if space.size < largest { space = List.filled(largest, blank) }
     later = replace(edit layer, endgame.layer_before(layer, replace(edit space, [])))
     if @scope is :whole_game and later.level == level + later_layer_gap {

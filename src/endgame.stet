@@ -235,6 +235,8 @@ fn find_playable(rules: Rules, last_level: Int) -> List<List<Bool>> {
 
 // After Red's last move, Blue gets all the other links.
 pub fn Endgame.last_layer(self, goal: Goal) -> Layer {
+  claim result.goal == goal
+
   level = @playable.size - 1
   prospects = List.filled_by(@playable[level].size, pattern => {
     if not @is_playable(level, pattern) { return Prospect.misses }
@@ -258,6 +260,8 @@ const max_batches = 32
 
 // Returns the layer in which Red has one link fewer, for the same goal. Its sheets go in `space`.
 pub fn Endgame.layer_before(self, later: Layer, take space: List<Row> = []) -> Layer {
+  claim result.goal == later.goal and result.level == later.level - 1
+
   level = later.level - 1
   sheet_size = @sheet_size(level)
   patterns = List.filled_by(@playable[level].size, n => n).filter(n => @is_playable(level, n))

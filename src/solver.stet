@@ -18,9 +18,9 @@ pub type Verdict = win_for(Player) | draw
 
 // The table holds only for these rules, and grows as questions are asked.
 pub type Solver { rules: Rules, solved: Table, book: Book }
-  claim not @book.was_right or @solved.is_true(@rules)
+  claim not @book.was_right or @book.knows(@rules, @solved)
 
-// Every answer that it has taken from the solved layers was true. Those are only tested.
+// Every layer that it has used was solved correctly, which is only tested.
 pub spec fn Solver.has_true_layers(self) -> Bool { @book.was_right }
 
 // It has only searched, so nothing is taken on trust.
