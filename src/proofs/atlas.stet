@@ -1,14 +1,12 @@
 // Why a step through the atlas only renames a position, and keeps it on its board.
 part of atlas
 
-import arrays
-
 pub spec fn Step.names(self) -> Names {
   opaque
 
   claim every dot in 0..max_dots { result[dot] == @name_bytes()[dot] }
 
-  arrays.map(@name_bytes(), name => Dot(name & 7))
+  naming.per_dot(@name_bytes(), name => Dot(name & 7))
 }
 
 pub spec fn is_renamed(names: Names, link: Link, renamed: u8) -> Bool {

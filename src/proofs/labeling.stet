@@ -1,14 +1,12 @@
 // Why a key is its position with the dots renamed.
 part of labeling
 
-import arrays
-
 pub spec fn names_of(ranks: [u32; max_dots]) -> Names {
   opaque
 
   claim every dot in 0..max_dots { result[dot] == ranks[dot] & 7 }
 
-  arrays.map(ranks, rank => name_of(rank))
+  naming.per_dot(ranks, rank => name_of(rank))
 }
 
 spec fn name_of(rank: u32) -> Dot { Int(rank & 7) }
@@ -28,7 +26,7 @@ spec fn column(colors: Colors, dot: Dot) -> Row {
 
   claim every other in 0..max_dots { result[other] == colors[other][dot] }
 
-  arrays.map(colors, row => row[dot])
+  naming.per_dot(colors, row => row[dot])
 }
 
 spec fn shifted(own: Row, ranks: Row, other: Dot) -> u32 { own[other] <<% Int(ranks[other] & 7) }

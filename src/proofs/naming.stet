@@ -1,7 +1,22 @@
 // Namings can be joined, undone and sorted by swaps.
 part of naming
 
-import arrays
+pub spec fn per_dot<T: Exact, R: Exact>(items: [T; max_dots], f: fn(T) -> R) -> [R; max_dots] {
+  opaque
+
+  claim every dot in 0..max_dots { identical(result[dot], f(items[dot])) }
+
+  [
+    f(items[0]),
+    f(items[1]),
+    f(items[2]),
+    f(items[3]),
+    f(items[4]),
+    f(items[5]),
+    f(items[6]),
+    f(items[7]),
+  ]
+}
 
 pub spec fn unchanged() -> Names {
   opaque
@@ -21,7 +36,7 @@ pub spec fn swapping(a: Dot, b: Dot) -> Names {
   claim every dot in 0..max_dots { result[dot] == swapped(dot, a, b) }
   claim is_naming(result)
 
-  arrays.map(unchanged(), dot => swapped(dot, a, b))
+  per_dot(unchanged(), dot => swapped(dot, a, b))
 }
 
 pub spec fn joined(first: Names, second: Names) -> Names {
@@ -30,7 +45,7 @@ pub spec fn joined(first: Names, second: Names) -> Names {
   claim every dot in 0..max_dots { result[dot] == second[first[dot]] }
   claim if is_naming(first) and is_naming(second) { is_naming(result) }
 
-  arrays.map(first, name => second[name])
+  per_dot(first, name => second[name])
 }
 
 pub proof fn joined_maps(first: Names, second: Names, from: Links, middle: Links, to: Links) {
@@ -49,14 +64,14 @@ pub spec fn undoing(names: Names) -> Names {
   claim is_naming(result)
 
   pigeonhole_in_range(names, name => name, 0, max_dots)
-  arrays.map(unchanged(), name => old_name(names, name))
+  per_dot(unchanged(), name => old_name(names, name))
 }
 
 pub proof fn all_used_is_naming(names: Names) {
   require every name in 0..max_dots { names.has(name) }
   claim is_naming(names)
 
-  back = arrays.map(unchanged(), name => old_name(names, name))
+  back = per_dot(unchanged(), name => old_name(names, name))
   prove every name in 0..max_dots { names[back[name]] == name }
   prove every dot in 0..max_dots { names[dot] == undoing(back)[dot] }
 }
@@ -124,7 +139,7 @@ pub proof fn same_total(names: Names, from: [u32; max_dots], to: [u32; max_dots]
 
   if range_list(1, max_dots).first_where(at => names[at - 1] > names[at]) is some(dot) {
     swap = swapping(dot - 1, dot)
-    moved = arrays.map(swap, at => from[at])
+    moved = per_dot(swap, at => from[at])
     swapping_sorts(names, dot - 1, dot)
     same_total(joined(swap, names), moved, to)
     prove total(moved) == total(from) by { cases dot }

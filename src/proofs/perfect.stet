@@ -1,8 +1,6 @@
 // Why renaming the dots doesn't change who can force what.
 part of perfect
 
-import arrays
-
 pub proof fn takes_one(rules: Rules, own: Links, other: Links, link: Link) {
   spec free = left(rules, own, other)
   spec rest = left(rules, other, own | only(link))
@@ -154,8 +152,8 @@ proof fn no_trade_keeps_board(dots: DotCount, names: Names) {
 
   claim keeps_board(names, dots)
 
-  on_board = arrays.map(naming.unchanged(), dot => u32(Int(dot < dots)))
-  lands_on_board = arrays.map(names, name => u32(Int(name < dots)))
+  on_board = naming.per_dot(naming.unchanged(), dot => u32(Int(dot < dots)))
+  lands_on_board = naming.per_dot(names, name => u32(Int(name < dots)))
   naming.same_total(names, lands_on_board, on_board)
   prove (every dot in 0..8 { on_board[dot] <= lands_on_board[dot] })
     or (every dot in 0..8 { on_board[dot] >= lands_on_board[dot] })

@@ -1,7 +1,6 @@
 // Which key the labeling chooses: the smallest that any way of breaking the ties leads to.
 part of labeling
 
-import arrays
 import ../naming { total, unchanged }
 
 spec fn is_coloring(colors: Colors) -> Bool {
@@ -37,7 +36,7 @@ spec fn first_scores(colors: Colors) -> Row {
 
   claim every dot in 0..max_dots { result[dot] == first_score(colors, dot) }
 
-  arrays.map(unchanged(), dot => first_score(colors, dot))
+  naming.per_dot(unchanged(), dot => first_score(colors, dot))
 }
 
 spec fn next_score(colors: Colors, ranks: Row, dot: Dot) -> u32 {
@@ -51,7 +50,7 @@ spec fn next_scores(colors: Colors, ranks: Row) -> Row {
 
   claim every dot in 0..max_dots { result[dot] == next_score(colors, ranks, dot) }
 
-  arrays.map(unchanged(), dot => next_score(colors, ranks, dot))
+  naming.per_dot(unchanged(), dot => next_score(colors, ranks, dot))
 }
 
 // Splitting a class raises some ranks, which can't go on forever.
@@ -75,7 +74,7 @@ spec fn put_first(ranks: Row, chosen: Dot) -> Row {
 
   claim every dot in 0..max_dots { result[dot] == split_rank(ranks, chosen, dot) }
 
-  arrays.map(unchanged(), dot => split_rank(ranks, chosen, dot))
+  naming.per_dot(unchanged(), dot => split_rank(ranks, chosen, dot))
 }
 
 // Some way of breaking the ties gives that key.

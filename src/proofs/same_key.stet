@@ -2,7 +2,6 @@
 // their order, and then it carries each step of one labeling to the same step of the other.
 part of labeling
 
-import arrays
 import ../naming { carries, joined, renames, swapping }
 
 spec fn carries_colors(names: Names, from: Colors, to: Colors) -> Bool {
@@ -21,8 +20,8 @@ proof fn same_counts(names: Names, own: Row, ranks: Row, new_own: Row, new_ranks
   require is_naming(names), carries(names, own, new_own), carries(names, ranks, new_ranks)
   claim class_counts(own, ranks, 8) == class_counts(new_own, new_ranks, 8)
 
-  parts = arrays.map(unchanged(), dot => shifted(own, ranks, dot))
-  new_parts = arrays.map(unchanged(), dot => shifted(new_own, new_ranks, dot))
+  parts = naming.per_dot(unchanged(), dot => shifted(own, ranks, dot))
+  new_parts = naming.per_dot(unchanged(), dot => shifted(new_own, new_ranks, dot))
   naming.same_total(names, parts, new_parts)
   counts_are_total(own, ranks, parts)
   counts_are_total(new_own, new_ranks, new_parts)
@@ -42,8 +41,8 @@ proof fn same_ranks(names: Names, scores: Row, new_scores: Row) {
   prove every limit: u32 { count_below(scores, limit) == count_below(new_scores, limit) } by {
     naming.same_total(
       names,
-      arrays.map(scores, score => u32(below(score, limit))),
-      arrays.map(new_scores, score => u32(below(score, limit))),
+      naming.per_dot(scores, score => u32(below(score, limit))),
+      naming.per_dot(new_scores, score => u32(below(score, limit))),
     )
   }
 }
@@ -83,7 +82,7 @@ spec fn twin_marks(colors: Colors, dot: Dot) -> Row {
   claim total(result) == earlier_twins(colors, dot, 8)
 
   unfold earlier_twins(colors, dot, 8) 9
-  arrays.map(unchanged(), other => u32(Int(other < dot and are_twins(colors, other, dot))))
+  naming.per_dot(unchanged(), other => u32(Int(other < dot and are_twins(colors, other, dot))))
 }
 
 proof fn same_first_scores(names: Names, from: Colors, to: Colors) {
