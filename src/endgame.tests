@@ -121,3 +121,10 @@ test "a pattern is playable exactly when it fits the board and lacks the figure"
     }
   }
 }
+
+test "for random figures on eight dots, each layer follows from the next" {
+  set_time_limit(300s)
+  seed = each(1..=8)
+  var rng = random.new(u64(seed))
+  _ = expect_layers_follow(random_rules(8, edit rng), Goal.all[seed % 2], edit rng)
+}

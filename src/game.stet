@@ -14,6 +14,9 @@ pub type Rules {
 
 // Returns none if the figure needs more dots.
 pub fn Rules.of(dots: DotCount, figure: Figure) -> Rules? {
+  claim if result is some(rules) { rules.dots == dots and rules.figure == figure }
+  claim if result is none { figure.has_copies(dots, []) }
+
   copies = figure.copies(dots)
   if copies.is_empty() { none } else { Rules { dots, figure, copies } }
 }

@@ -1,7 +1,8 @@
 // These tests run the real main on a simulated machine.
 import random
 import server/scenarios { CommandResult, run_command }
-import ./samples { links_named }
+import ./minimax { Minimax }
+import ./samples { link_named, links_named, random_opening, replay, rules_for }
 
 fn with_tool(scene: fn()) { scenarios.run(main, autostart: false, scene) }
 
@@ -166,6 +167,49 @@ test "the computer wins at Sim, and shows a triangle that the person colored" (s
       expect row[2 + 3 * Int(shown[1] - 'A')..].starts_with("[r]")
       expect not output.contains("Blue colors {shown}")
     }
+  })
+}
+
+// Returns a game with 16 free links, so that it needs a layer, and the arguments that set it up.
+fn midgame(figure: Str, edit rng: random.Rng) -> (Game, Text) {
+  rules = rules_for(7, figure)
+  moves = random_opening(rules, 16, edit rng)
+  (replay(rules, moves), "-d 7 -f {figure} {moves.map(link => links.name(link)).join(" ")}")
+}
+
+test "the printed verdict of every move is a plain search's" with scenarios {
+  set_time_limit(120s)
+  var rng = random.new(4)
+  (game, arguments) = midgame(each("triangle", "diamond"), edit rng)
+  with_tool(() => {
+    var plain = Minimax { rules: game.rules }
+    output = run_command("solve -e {arguments}").stdout
+    for link in links.list(game.rules.free_links(game.position)) {
+      outcome = match plain.verdict(game.position.after(link)) {
+        :win_for(:blue) => "win"
+        :win_for(:red) => "lose"
+        :draw => "draw"
+      }
+
+      expect line_starting(output, "Moves that {outcome}").contains(links.name(link))
+    }
+  })
+}
+
+test "each move that the computer prints keeps a plain search's verdict" with scenarios {
+  set_time_limit(120s)
+  var rng = random.new(5)
+  (start, arguments) = midgame(each("square", "hexagon", "tetrahedron"), edit rng)
+  with_tool(() => {
+    var game = copy start, plain = Minimax { rules: start.rules }
+    output = run_command("play -c both {arguments}").stdout
+    for line in output.lines() {
+      [_, "colors", word] = line.words().list() else continue
+      game.play(link_named(word[..2]))
+      expect plain.verdict(game.position) == plain.verdict(start.position)
+    }
+
+    expect game.ending is not none
   })
 }
 
