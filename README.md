@@ -64,29 +64,48 @@ It takes about 2.5 times as long on one core, and likewise with only AVX2. Use `
 development build has no vector code and is far slower.
 
 ## How sure it is
-**Proved,** for the referee in src/game.stet, given its list of the places where the figure fits:
+src/naming.stet says what a renaming is, and src/perfect.stet what perfect play is. The claims are
+beside the code, and the lemmas that they need are in src/proofs/. The proofs are about calls that
+return, so they don't rule out a crash or a hang.
+
+**Proved, for every board and figure:**
+- Two positions have the same key exactly when one is the other with its dots renamed.
+- Renaming the dots never changes who wins with perfect play.
+- The list of the figure's places has every copy of it on the board, and nothing else.
 - A loss comes with one of those places, and all of its links are in the loser's color.
 - Whoever completes one loses on that move, and only your own move can make you lose.
 - If nobody loses, the game is drawn exactly when the links run out.
 - A move is allowed exactly when the game is on and the link is free. It colors just that link, and
   the turn passes. A refused move changes nothing.
+- The computer chooses a free link, and completes the figure only if every free link would.
+- When the counting shortcut gives an answer, it's the true one.
+- If a run starts with at most 15 free links, as every game on up to six dots does, the solver's
+  verdicts are those of perfect play, and the move that it chooses never gives up a win or a draw.
 
-Finding those places, the small helpers that read a mask, and printing the figure are only tested.
+**Proved, provided that the layers were solved correctly:** that last rule, from any position, for
+`solve`, `solve --every-move` and `play`. The proof covers the table, the searches, finding a
+position's place in a layer, and how layers are kept and reused. It takes three things on trust:
+- The bit that's stored and read for each position is right. So sheet.stet, packing.stet,
+  shuffle.stet and the solving in endgame.stet are only tested.
+- The endgame knows which of Red's patterns contain the figure. That's only tested too.
+- Each step in the atlas only renames the dots. The build checks them all, with a proved check.
 
-**Only tested:**
-- Renaming the dots never changes a key, and positions that really differ never share one. The
-  number of keys matches Pólya's theorem for all positions on up to seven dots, and for 2.6 million
-  on eight. Random and highly symmetric positions keep their keys when they're renamed.
-- The reported winner is right whatever the dots are called, and the computer never gives up a win
-  or a draw. It agrees with a plain search in every position of every figure on up to six dots, of
-  the named figures and two wider ones on seven, and of the triangle, path and claw on eight. Other
-  figures of up to six dots, and one that uses all eight, are compared on the larger boards only in
-  random endgames.
-- On eight dots, the solved layers agree with the search alone through the second half of random
-  games, for 14 figures. Another 14 get the winners that a search to the end gave.
+**Only tested:** those layers, reading the command line and moves, and passing the solver's answers
+on to be played and printed, which includes showing the completed figure.
+- In random games, each layer is compared with playing one round into the next layer, back to the
+  one that an opening uses. That's done for 12 figures on eight dots, and random ones on six and
+  seven. A random figure can be any that fits the board.
+- A plain search checks the last layers, and for two figures the first one on eight dots.
+- In each of the three ways that it keeps layers, the solver agrees with a plain search in every
+  position of the triangle, square and claw on seven dots, and in some games on seven and eight from
+  16 free links on. So do the moves that `play` and `solve --every-move` print, in a few on seven.
+- slow/ extends that to every position of the named figures and two wider ones on seven dots, and of
+  the triangle, path and claw on eight. It also has the winners that a search to the end gave for 14
+  figures on eight.
 
-The longest of those runs are in slow/. Build each .stet file there as a program, and run it. Pass
-each .sh file the built `avoid`.
+The gate's tests run without vector instructions, and `stet test --optimized` runs them with. The
+gate doesn't run slow/ either. Build each .stet file there as a program, and run it. Pass each .sh
+file the built `avoid`.
 
 **Checked at run time:** if the computer can't find a move that keeps its verdict, or the referee
 refuses its move, the program stops with an error.
