@@ -205,14 +205,28 @@ inline fn Search.try_last_moves(self, spot: Spot, edit habits: Habits) -> Bool {
 
   if habits.red.is_empty() {
     habits.red = @red_moves(spot)
-    habits.probes =
-      habits.red.map(move => @layer.probe(atlas.step(spot.level, spot.pattern, move.link)))
+    habits.probes = @probes_for(spot, habits.red)
   }
 
   prove if is_ready { habits.is_right(@rules, @layer, spot.level, spot.pattern) }
   index = @find_last_move(spot, habits) else return false
   promote(edit habits.red, index)
   true
+}
+
+fn Search.probes_for(self, spot: Spot, moves: [Move]) -> List<Probe> {
+  claim result.size == moves.size
+  claim every i, move in moves { @is_probe_for(spot, move, result[i]) }
+
+  var probes = List<Probe>()
+  probes.reserve(moves.size)
+  for _at, move in moves {
+    invariant probes.size == _at and every i in 0.._at { @is_probe_for(spot, moves[i], probes[i]) }
+
+    probes.push(@layer.probe(atlas.step(spot.level, spot.pattern, move.link)))
+  }
+
+  probes
 }
 
 inline fn Search.find_last_move(self, spot: Spot, habits: Habits) -> Int? {

@@ -92,6 +92,11 @@ proof fn goes_in_order(remaining: Links, set: Links) {
   } by bits
 }
 
+pub proof fn counts_one_more(set: Links, link: Link) {
+  require not has(set, link)
+  claim (set | only(link)).count_ones() == set.count_ones() + 1 by bits
+}
+
 pub proof fn counts_one_fewer(set: Links, link: Link) {
   require has(set, link)
   claim (set & ~only(link)).count_ones() == set.count_ones() - 1 by bits

@@ -35,6 +35,10 @@ spec fn lists_blues(moves: [Move], rules: Rules, red: Links) -> Bool {
   every link in 0..max_links { is_listed(moves, link) == is_beside(rules, red, link) }
 }
 
+spec fn Search.is_probe_for(self, spot: Spot, move: Move, probe: Probe) -> Bool {
+  move.link < max_links and @layer.is_probe(step_at(spot.level, spot.pattern, move.link), probe)
+}
+
 spec fn Habits.has_probes(self, layer: Layer, level: Int, pattern: Int) -> Bool {
   every move in @red {
     move.link < max_links
@@ -267,8 +271,8 @@ proof fn red_moves_on(search: Search, spot: Spot, link: Link, next: Spot) {
   here = Position { red, blue: spot.blue }
   beside_is_free(search.rules, red, spot.blue, link)
   perfect.turn_passes(search.rules, here, link)
-  links.counts_apart(red, only(link))
-  prove only(link).count_ones() == 1, here.after(link).red == red | only(link)
+  links.counts_one_more(red, link)
+  prove here.after(link).red == red | only(link)
   atlas.step_locates(here.after(link), spot.level, spot.pattern, link)
   located_is_same(search.rules, here.after(link), next, search.layer.goal)
 }
@@ -285,8 +289,7 @@ proof fn blue_moves_on(search: Search, spot: Spot, link: Link) {
   spot_is_position(search, spot, :blue)
   beside_is_free(search.rules, red, spot.blue, link)
   perfect.turn_passes(search.rules, Position { red, blue: spot.blue }, link)
-  links.counts_apart(spot.blue, only(link))
-  prove only(link).count_ones() == 1
+  links.counts_one_more(spot.blue, link)
 }
 
 proof fn target_is_same(search: Search, spot: Spot, link: Link) {

@@ -177,9 +177,8 @@ pub proof fn turn_passes(rules: Rules, position: Position, link: Link) {
   claim is_on_board(rules, next) == is_on_board(rules, position)
 
   prove next.colored() == position.colored() | only(link)
-  links.counts_apart(position.red, only(link))
-  links.counts_apart(position.colored(), only(link))
-  prove only(link).count_ones() == 1
+  links.counts_one_more(position.red, link)
+  links.counts_one_more(position.colored(), link)
   takes_one(rules, position.red, position.blue, link)
 }
 
