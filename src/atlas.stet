@@ -70,10 +70,6 @@ pub simd fn Step.renaming(self) -> LinkMap {
   names = @name_bytes()
   var renamed = [u8(0); 32]
   for link in 0..32 {
-    invariant every done in 0..max_links {
-      done >= link or is_renamed(@names(), done, renamed[done])
-    }
-
     a = names[Int(lower_ends[link] & 7)]
     b = names[Int(higher_ends[link] & 7)]
     proof if link < max_links { tables_rename(@names(), link, a, b) }
@@ -156,10 +152,6 @@ fn check_steps(charted: [Level]) -> Bool {
   claim if result { is_sound(charted) }
 
   for level in 0..max_level {
-    invariant every done in 0..level {
-      done < charted.size and has_sound_steps(charted, done, charted[done].patterns.size)
-    }
-
     for pattern, red in charted[level].patterns {
       invariant has_sound_steps(charted, level, pattern)
 

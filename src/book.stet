@@ -102,7 +102,6 @@ fn Book.add_opening(edit self, rules: Rules, position: Position, reds_goal: Goal
   var layer = endgame.last_layer(reds_goal)
   largest = List.filled_by(layer.level - level, n => endgame.layer_size(level + n)).max() else 0
   while layer.level > level {
-    invariant layer.goal == reds_goal
     invariant if have_right_habits(old @openings, rules) { have_right_habits(@openings, rules) }
 
     if space.size < largest { space = List.filled(largest, blank) }

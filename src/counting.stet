@@ -80,7 +80,6 @@ fn haven(side: Side, shared: Links) -> Links {
       choices = if hazard & shared != 0 { hazard & shared } else { hazard }
       spec before = kept
       kept &= ~links.only(choices.trailing_zeros())
-      prove not is_within(hazard, kept) and is_within(kept, before) by bits
       prove every other: Links { not is_within(other, kept) or is_within(other, before) }
     }
   }

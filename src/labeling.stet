@@ -132,10 +132,6 @@ inline fn first_ranks(colors: Colors) -> Row {
     }
 
     for dot in 0..max_dots {
-      invariant every at in 0..8 {
-        scores[at] == start[at] +% u32(earlier_twins(colors, at, other + Int(at < dot)))
-      }
-
       proof finds_twins(colors, other, dot)
       pair = (either_color << other) | (either_color << dot)
       is_twin = (neighbors[other] ^ neighbors[dot]) & ~pair == 0

@@ -169,7 +169,6 @@ simd fn Search.try_red_moves(
     is_reached = @blue_to_move(next, edit habits, edit solved)
     proof if is_ready {
       prove keeps_lists(earlier, habits, 2 * level + 1, level, pattern)
-      unfold keeps_lists(earlier, habits, 2 * level + 1, level, pattern)
       still_leaves_earlier(old habits, earlier, habits, 2 * level)
     }
 
@@ -185,7 +184,6 @@ simd fn Search.try_red_moves(
         habits_at(habits, level, pattern).is_right(@rules, @layer, level, pattern)
       }
 
-      proof if is_ready { still_leaves_earlier(old habits, before, habits, 2 * level) }
       return true
     }
   }
@@ -321,7 +319,6 @@ simd fn Search.try_blue_moves(
     is_reached = @red_to_move(Spot { ..spot, blue: blue | only(link) }, edit habits, edit solved)
     proof if is_ready {
       prove keeps_lists(earlier, habits, 2 * level, level, pattern)
-      unfold keeps_lists(earlier, habits, 2 * level, level, pattern)
       still_leaves_earlier(old habits, earlier, habits, 2 * level - 1)
     }
 
@@ -335,10 +332,6 @@ simd fn Search.try_blue_moves(
 
       prove if is_ready {
         habits_at(habits, level, pattern).is_right(@rules, @layer, level, pattern)
-      }
-
-      proof if is_ready {
-        still_leaves_earlier(old habits, before, habits, 2 * level - 1)
       }
 
       return false
@@ -382,8 +375,6 @@ fn moves_among(choices: Links) -> List<Move> {
       is_listed(moves, done) == (done < link and has(choices, done))
     }
 
-    invariant every i, move in moves { move.first_place == i }
-
     moves.push(Move { link: u8(link), first_place: u8(moves.size) })
   })
 
@@ -397,8 +388,6 @@ inline fn promote(edit moves: [Move], index: Int) {
   moves[index].successes += 1
   var at = index
   while at > 0 and moves[at].successes >= moves[at - 1].successes {
-    invariant have_same_moves(old moves, moves)
-
     moves.swap(at, at - 1)
     at -= 1
   }

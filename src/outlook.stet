@@ -71,8 +71,6 @@ fn Side.of(rules: Rules, own: Links, free: Links, moves_left: Int) -> Side {
       lacking[i].count_ones() != 1 or not is_within(lacking[i], safe)
     }
 
-    invariant is_unsafe_outside(rules, own, free, safe)
-
     proof if missing.count_ones() == 1 {
       last_link_is_unsafe(rules, own, free, safe, rules.copies[_at])
     }
@@ -149,10 +147,7 @@ inline fn keep_hazards(
 
   kept.grow_to(hazards.size, 0)
   var count = 0
-  for _at, hazard in hazards {
-    invariant 0 <= count <= _at and kept.size >= hazards.size
-    invariant kept[..count] == hazards[.._at].filter(each => passes(each)).map(each => each & ~move)
-
+  for hazard in hazards {
     kept[count] = hazard & ~move
     count += Int(passes(hazard))
   }

@@ -160,7 +160,6 @@ fn Solver.reaches(
   }
 
   is_reached = from_book else (@find_move(outlook, goal, edit deeper) is not none)
-  prove if @has_true_layers() { is_reached == can_force(@rules, outlook.position, goal) }
   @solved.record(key, goal, is_reached)
   is_reached
 }
@@ -180,8 +179,6 @@ fn Solver.find_move(edit self, outlook: Outlook, goal: Goal, edit deeper: [Outlo
 
   claim @continues(old self, is_late)
 
-  proof lists_safe_moves(@rules, outlook)
-
   keys = @label_moves(outlook)
 
   // A move that's already known to work saves searching any.
@@ -193,7 +190,6 @@ fn Solver.find_move(edit self, outlook: Outlook, goal: Goal, edit deeper: [Outlo
     invariant @continues(old self, is_late), is_sorted_out(self, outlook, goal, untried, max_links)
 
     link = ordering.cheapest(untried, costs)
-    proof links.changes_one(untried, link)
     proof makes_safe_move(@rules, outlook, link, goal)
     untried &= ~links.only(link)
     deeper[0].follow(outlook, link)
@@ -238,7 +234,6 @@ inline fn Solver.look_up_moves(
     invariant is_progress(self, outlook, goal, known_move, untried, link)
 
     key = keys[link]
-    proof links.changes_one(untried, link)
     proof makes_safe_move(@rules, outlook, link, goal)
     prove key >> 56 == 0 and verdicts.stands_for(key, @rules, outlook.position.after(link))
     match @solved.reaches(key, goal.for_opponent()) {

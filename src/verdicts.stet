@@ -86,8 +86,6 @@ fn Table.grow(edit self) {
 
   var larger = List.filled(2 * @slots.size, empty)
   for entry in @slots {
-    invariant every moved in larger { moved == empty or @slots.has(moved) }
-
     if entry != empty { larger[find_slot(larger, entry >> fact_bits)] = entry }
   }
 

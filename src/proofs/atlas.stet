@@ -19,14 +19,7 @@ proof fn tables_rename(names: Names, link: Link, a: u8, b: u8) {
   require a == names[Int(lower_ends[link] & 7)], b == names[Int(higher_ends[link] & 7)]
   claim is_renamed(names, link, u8(first_links[Int(max(a, b) & 7)] + min(a, b)))
 
-  prove links.ends(link) == (Int(lower_ends[link]), Int(higher_ends[link])) by {
-    cases link
-    unfold links.ends
-  }
-
-  prove a == b or first_links[Int(max(a, b) & 7)] + min(a, b) == links.between(a, b) by {
-    cases a, b
-  }
+  prove links.ends(link) == (Int(lower_ends[link]), Int(higher_ends[link])) by { unfold links.ends }
 
   if is_naming(names) { unfold link_image(names, link) }
 }
@@ -192,7 +185,6 @@ proof fn step_is_sound(level: Int, pattern: Int, link: Link) {
     is_naming(step_at(level, pattern, link).names())
 
   unfold is_sound(levels)
-  unfold step_at(level, pattern, link)
   unfold is_sound_step(levels, level, pattern, link)
 }
 
@@ -264,9 +256,7 @@ proof fn stays_located(
   unfold is_located(position, level, pattern, from.0, from.1)
   (names, rest) = (taken.names(), from.0 & ~only(link))
   (grown, target) = (pattern_at(level, pattern) | only(link), pattern_at(level + 1, taken.target()))
-  unfold step_at(level, pattern, link)
   step_is_sound(level, pattern, link)
-  unfold is_sound_step(levels, level, pattern, link)
   prove grown | rest == pattern_at(level, pattern) | from.0, grown & rest == 0
   links.counts_one_fewer(from.0, link)
   can_go_on(position, level, pattern, link, from)

@@ -41,8 +41,6 @@ proof fn haven_shrinks(rules: Rules, own: Links, kept: Links, moves: Int, link: 
     not rules.has_figure(own | only(link)) and is_haven(rules, own | only(link), rest, moves - 1)
   }
 
-  unfold is_haven(rules, own, kept, moves)
-  prove every added: Links { not is_within(added, rest) or is_within(added, kept) }
   prove only(link).count_ones() == 1 and is_within(only(link), kept) == has(kept, link)
   prove every added: Links {
     if has(kept, link) and is_within(added, rest) and added.count_ones() <= moves - 1 {
@@ -66,9 +64,6 @@ proof fn limit_stays(
   require is_limited_to(rules, own, free, usable), is_within(own, grown)
   claim every link in 0..max_links {
     not has(free & ~move, link) or has(usable & ~move, link) or rules.has_figure(grown | only(link))
-  } by {
-    prove has(free, link) and not has(usable, link)
-    perfect.figure_stays(rules, own | only(link), grown | only(link))
   }
 }
 
@@ -138,12 +133,13 @@ proof fn mover_reaches(
 
   claim forces(rules, own, other, goal)
 
-  links.counts_within(kept & usable, usable)
   if free == 0 { return }
   link = planned_move(kept, usable, free, goal)
   move = only(link)
   perfect.takes_one(rules, own, other, link)
   haven_shrinks(rules, own, kept, (count + 1) / 2, link)
+
+  // The opponent gains no safe link, and is now the one to move.
   if count >= 2 { limit_stays(rules, other, other, free, usable, move) }
   mover_misses(rules, other, own | move, kept & ~move, usable & ~move, goal.for_opponent())
 }
@@ -225,7 +221,6 @@ proof fn side_gives_bounds(rules: Rules, side: Side, own: Links, free: Links, ke
   claim side.forbids(kept)
     or (is_within(kept, free) and is_haven(rules, own, kept, side.moves_left))
 
-  unfold side.describes(rules, own, free)
   prove every link in 0..max_links {
     side.moves_left < 1
       or not has(free, link)

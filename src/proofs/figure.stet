@@ -30,11 +30,9 @@ proof fn swaps_reach(found: [Links], names: Names, from: Links, to: Links) {
 
   if range_list(1, max_dots).first_where(at => names[at - 1] > names[at]) is some(dot) {
     swap = swapping(dot - 1, dot)
-    prove any set in found { maps(swap, from, set) }
     if found.first_where(set => maps(swap, from, set)) is some(swapped) {
       naming.swapping_sorts(names, dot - 1, dot)
       naming.swapping_back(dot - 1, dot, from, swapped)
-      naming.joined_maps(swap, names, swapped, from, to)
       swaps_reach(found, joined(swap, names), swapped, to)
     }
   } else {

@@ -66,7 +66,7 @@ spec fn is_ranking(ranks: Row) -> Bool {
 }
 
 proof fn counts_keep_order(scores: Row, a: Dot, b: Dot) {
-  claim 0 <= count_below(scores, scores[a]) < 8 by { cases a }
+  claim 0 <= count_below(scores, scores[a]) < 8
   claim below(scores[a], scores[b])
     == Int(count_below(scores, scores[a]) < count_below(scores, scores[b]))
 }
@@ -75,7 +75,6 @@ proof fn counts_are_ranking(scores: Row, ranks: Row) {
   require every dot in 0..8 { ranks[dot] == count_below(scores, scores[dot]) }
   claim is_ranking(ranks)
 
-  prove every dot in 0..8 { ranks[dot] < 8 } by { counts_keep_order(scores, dot, dot) }
   prove every a in 0..8 {
     every b in 0..8 { below(ranks[a], ranks[b]) == below(scores[a], scores[b]) }
   } by {
@@ -112,7 +111,6 @@ proof fn has_no_ties(ranks: Row) {
   claim all_differ(ranks)
 
   lists_each_rank(ranks)
-  prove every name in 0..8 { names_of(ranks).has(name) } by { prove has_name(every_rank, name) }
 
   naming.all_used_is_naming(names_of(ranks))
 }
@@ -260,9 +258,6 @@ pub proof fn shared_key_means_alike(first: Position, second: Position, stored: K
   } by {
     undo = naming.undoing(back)
     naming.undoing_maps(back, second.red, red_of(stored))
-    naming.undoing_maps(back, second.blue, blue_of(stored))
     naming.joined_maps(there, undo, first.red, red_of(stored), second.red)
-    naming.joined_maps(there, undo, first.blue, blue_of(stored), second.blue)
-    prove naming.renames(naming.joined(there, undo), first, second)
   }
 }

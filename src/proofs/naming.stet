@@ -92,7 +92,7 @@ pub spec fn disorder(names: Names) -> Int {
 
 pub proof fn swapping_sorts(names: Names, a: Dot, b: Dot) {
   require a < b, names[a] > names[b]
-  claim disorder(joined(swapping(a, b), names)) < disorder(names) by { cases a, b }
+  claim disorder(joined(swapping(a, b), names)) < disorder(names)
 }
 
 pub proof fn sorted_changes_nothing(names: Names, from: Links, to: Links) {
@@ -119,7 +119,6 @@ pub proof fn swapping_back(a: Dot, b: Dot, from: Links, to: Links) {
   require maps(swapping(a, b), from, to)
   claim maps(swapping(a, b), to, from)
 
-  undoing_maps(swapping(a, b), from, to)
   prove undoing(swapping(a, b)) == swapping(a, b)
 }
 
@@ -140,11 +139,8 @@ pub proof fn same_total(names: Names, from: [u32; max_dots], to: [u32; max_dots]
   if range_list(1, max_dots).first_where(at => names[at - 1] > names[at]) is some(dot) {
     swap = swapping(dot - 1, dot)
     moved = per_dot(swap, at => from[at])
-    swapping_sorts(names, dot - 1, dot)
     same_total(joined(swap, names), moved, to)
-    prove total(moved) == total(from) by { cases dot }
-  } else {
-    prove every dot in 0..max_dots { names[dot] == dot }
+    prove total(moved) == total(from)
   }
 }
 
@@ -153,7 +149,6 @@ pub proof fn has_one_image(names: Names, from: Links, one: Links, other: Links) 
   claim one == other
 
   undoing_maps(names, from, one)
-  undoing_maps(names, from, other)
   links.same_joins(one, other)
 }
 
@@ -164,10 +159,6 @@ pub proof fn swapping_twins(set: Links, a: Dot, b: Dot) {
   }
 
   claim maps(swapping(a, b), set, set)
-
-  prove every dot in 0..max_dots {
-    dot == a or dot == b or joins(set, a, dot) == joins(set, b, dot)
-  }
 }
 
 pub proof fn joined_renames(
@@ -179,17 +170,11 @@ pub proof fn joined_renames(
 ) {
   require renames(first, from, middle), renames(second, middle, to)
   claim renames(joined(first, second), from, to)
-
-  joined_maps(first, second, from.red, middle.red, to.red)
-  joined_maps(first, second, from.blue, middle.blue, to.blue)
 }
 
 pub proof fn undoing_renames(names: Names, from: Position, to: Position) {
   require renames(names, from, to)
   claim renames(undoing(names), to, from)
-
-  undoing_maps(names, from.red, to.red)
-  undoing_maps(names, from.blue, to.blue)
 }
 
 pub spec fn link_image(names: Names, link: links.Link) -> links.Link {
@@ -210,7 +195,6 @@ pub proof fn maps_link(names: Names, from: Links, to: Links, link: links.Link) {
 
   (low, high) = links.ends(link)
   prove joins(from, low, high) == joins(to, names[low], names[high])
-  unfold link_image(names, link)
 }
 
 pub proof fn maps_both(names: Names, one: Links, other: Links, new_one: Links, new_other: Links) {
@@ -218,7 +202,6 @@ pub proof fn maps_both(names: Names, one: Links, other: Links, new_one: Links, n
   claim maps(names, one | other, new_one | new_other),
     maps(names, one & ~other, new_one & ~new_other)
 
-  links.both_join(one, other)
   links.both_join(new_one, new_other)
 }
 
@@ -265,8 +248,6 @@ pub proof fn undoing_link(names: Names, link: links.Link) {
   spec source = link_image(undoing(names), link)
   claim link_image(names, source) == link
 
-  undoing_maps(undoing(names), links.only(link), links.only(source))
-  prove undoing(undoing(names)) == names
   has_one_image(names, links.only(source), links.only(link), links.only(link_image(names, source)))
 }
 
@@ -278,7 +259,6 @@ pub proof fn stay_apart(names: Names, one: Links, other: Links, new_one: Links, 
   claim maps(names, one | other, new_one | new_other), new_one & new_other == 0
 
   maps_both(names, one, other, new_one, new_other)
-  prove one & ~other == one
   has_one_image(names, one, new_one, new_one & ~new_other)
 }
 

@@ -171,14 +171,6 @@ proof fn still_leaves_earlier(
   require leaves_earlier(start, before, colored)
   require leaves_earlier(before, now, colored) or leaves_earlier(before, now, colored + 1)
   claim leaves_earlier(start, now, colored)
-
-  prove every level: Int {
-    every pattern: Int { keeps_lists(start, now, colored, level, pattern) }
-  } by {
-    prove keeps_lists(start, before, colored, level, pattern),
-      keeps_lists(before, now, colored, level, pattern)
-        or keeps_lists(before, now, colored + 1, level, pattern)
-  }
 }
 
 proof fn beside_is_free(rules: Rules, red: Links, blue: Links, link: Link) {
@@ -212,7 +204,6 @@ proof fn needs_a_move(search: Search, spot: Spot, mover: Player) {
     spot.blue >> max_links == 0
 
   (red, board) = (pattern_at(spot.level, spot.pattern), links.among(search.rules.dots))
-  unfold is_spot(search.rules, spot.level, spot.pattern, spot.blue, mover)
   prove 2 * search.layer.level <= board.count_ones() + 1, board.count_ones() <= max_links
   links.counts_apart(red, spot.blue)
   links.counts_within(board, red | spot.blue)
@@ -221,8 +212,6 @@ proof fn needs_a_move(search: Search, spot: Spot, mover: Player) {
   prove every link in 0..28 {
     has(free, link) == (has(board & ~red, link) and not has(spot.blue, link))
   } by bits
-
-  cases mover
 }
 
 proof fn spot_is_position(search: Search, spot: Spot, mover: Player) {
@@ -272,7 +261,6 @@ proof fn red_moves_on(search: Search, spot: Spot, link: Link, next: Spot) {
   beside_is_free(search.rules, red, spot.blue, link)
   perfect.turn_passes(search.rules, here, link)
   links.counts_one_more(red, link)
-  prove here.after(link).red == red | only(link)
   atlas.step_locates(here.after(link), spot.level, spot.pattern, link)
   located_is_same(search.rules, here.after(link), next, search.layer.goal)
 }
@@ -327,7 +315,6 @@ proof fn needs_enough_links(rules: Rules, own: Links) {
     }
   } by {
     perfect.figure_has_its_links(rules, own | only(link))
-    prove (own | only(link)).count_ones() <= own.count_ones() + 1 by bits
   }
 }
 

@@ -6,14 +6,7 @@ pub proof fn safe_means_safe(rules: Rules, side: Side, own: Links, free: Links, 
   claim links.has(side.safe, link)
     == (links.has(free, link) and not rules.has_figure(own | only(link)))
 
-  unfold side.describes(rules, own, free)
   prove only(link).count_ones() == 1
-  prove every hazard in side.hazards { not is_within(hazard, only(link)) } by {
-    links.counts_within(hazard, only(link))
-  }
-
-  prove side.forbids(only(link)) == not links.has(side.safe, link)
-  prove is_within(only(link), free) == links.has(free, link)
 }
 
 spec fn is_unsafe_outside(rules: Rules, own: Links, free: Links, safe: Links) -> Bool {
@@ -130,7 +123,6 @@ proof fn own_move_describes(
 
   claim now.describes(rules, own | move, free & ~move)
 
-  unfold before.describes(rules, own, free)
   meets_a_last_link(before.hazards, move, now.safe)
   prove last_links(before.hazards, move) & now.safe == 0 and is_within(now.safe, free & ~move)
   prove every hazard in before.hazards {
@@ -147,8 +139,6 @@ proof fn own_move_describes(
   } by {
     forbids_the_rest(before, link, now, added)
     prove is_within(move | added, free) by bits
-    prove (move | added).count_ones() <= added.count_ones() + 1 by bits
-    prove rules.has_figure(own | (move | added)) == before.forbids(move | added)
     prove own | (move | added) == (own | move) | added
   }
 }
@@ -169,8 +159,6 @@ proof fn forbids_the_rest(before: Side, link: Link, now: Side, added: Links) {
   prove every hazard in before.hazards {
     is_within(hazard & ~move, added) == is_within(hazard, move | added)
       and (last_link(hazard, move) & added == 0 or is_within(hazard, move | added))
-  } by {
-    hazard_after(hazard, link, added)
   }
 
   prove every hazard in before.hazards {
@@ -180,7 +168,6 @@ proof fn forbids_the_rest(before: Side, link: Link, now: Side, added: Links) {
       now.hazards.has(hazard & ~move)
     }
   } by {
-    links.counts_within(hazard & ~move, added)
     prove is_hazard(hazard & ~move, now.safe, now.moves_left)
   }
 
@@ -200,7 +187,6 @@ proof fn opponents_move_describes(
   require before.describes(rules, own, free), now.follows_opponents_move(before, move)
   claim now.describes(rules, own, free & ~move)
 
-  unfold before.describes(rules, own, free)
   prove every hazard in before.hazards { hazard & move != 0 or hazard & ~move == hazard }
   prove every hazard in now.hazards { before.hazards.has(hazard) }
   prove every hazard in before.hazards { hazard & move != 0 or now.hazards.has(hazard) }
@@ -208,8 +194,6 @@ proof fn opponents_move_describes(
     if is_within(added, free & ~move) {
       is_within(added, free) and now.forbids(added) == before.forbids(added)
     }
-  } by {
-    prove every hazard in before.hazards { not is_within(hazard, added) or hazard & move == 0 }
   }
 }
 

@@ -35,7 +35,6 @@ pub proof fn figure_moves(rules: Rules, names: Names, from: Links, to: Links) {
   } by {
     moved = naming.image(names, placed)
     naming.image_is_within(names, placed, from, moved, to)
-    prove naming.is_copy(rules.figure.shape, placed)
     naming.copy_of_copy(rules.figure.shape, placed, moved, names)
     prove is_within(moved, links.among(rules.dots))
     prove rules.copies.has(moved)
@@ -63,7 +62,6 @@ proof fn same_play(
   (board, undo) = (links.among(rules.dots), naming.undoing(names))
   (free, new_free) = (left(rules, from.0, from.1), left(rules, to.0, to.1))
   naming.maps_both(names, from.0, from.1, to.0, to.1)
-  naming.maps_both(names, board, from.0 | from.1, board, to.0 | to.1)
   naming.same_count(names, free, new_free)
   prove every link in 0..max_links {
     if is_safe(rules, from.0, from.1, link)
@@ -74,14 +72,10 @@ proof fn same_play(
     new_link = naming.link_image(names, link)
     (grown, new_grown) = (from.0 | only(link), to.0 | only(new_link))
     naming.maps_link(names, free, new_free, link)
-    naming.maps_both(names, from.0, only(link), to.0, only(new_link))
     naming.undoing_maps(names, grown, new_grown)
-    naming.undoing_maps(names, from.1, to.1)
-    naming.undoing_maps(names, board, board)
     takes_one(rules, from.0, from.1, link)
     takes_one(rules, to.0, to.1, new_link)
     figure_moves(rules, undo, new_grown, grown)
-    prove is_safe(rules, to.0, to.1, new_link)
     if forces(rules, to.1, new_grown, goal.for_opponent()) {
       same_play(rules, undo, (to.1, new_grown), (from.1, grown), goal.for_opponent())
     }
@@ -113,7 +107,6 @@ proof fn renaming_keeps_verdict(
     unused_dots_swap(dots, names, from.red, to.red, a, b)
     unused_dots_swap(dots, names, from.blue, to.blue, a, b)
     naming.swapping_sorts(names, a, b)
-    naming.joined_renames(swapping(a, b), names, from, from, to)
     renaming_keeps_verdict(rules, joined(swapping(a, b), names), from, to, goal)
   }
 
@@ -141,7 +134,6 @@ proof fn unused_dots_swap(dots: DotCount, names: Names, from: Links, to: Links, 
   links.within_joins(from, links.among(dots))
   links.within_joins(to, links.among(dots))
   prove every dot in 0..max_dots { not joins(from, dot, a) and not joins(from, dot, b) }
-  naming.swapping_twins(from, a, b)
 }
 
 proof fn no_trade_keeps_board(dots: DotCount, names: Names) {
@@ -157,7 +149,6 @@ proof fn no_trade_keeps_board(dots: DotCount, names: Names) {
   naming.same_total(names, lands_on_board, on_board)
   prove (every dot in 0..8 { on_board[dot] <= lands_on_board[dot] })
     or (every dot in 0..8 { on_board[dot] >= lands_on_board[dot] })
-  prove every dot in 0..8 { on_board[dot] == lands_on_board[dot] }
   prove every dot in 0..max_dots { (names[dot] < dots) == (dot < dots) }
   links.board_joins(dots)
 }
@@ -180,13 +171,6 @@ pub proof fn turn_passes(rules: Rules, position: Position, link: Link) {
   links.counts_one_more(position.red, link)
   links.counts_one_more(position.colored(), link)
   takes_one(rules, position.red, position.blue, link)
-}
-
-pub proof fn figure_stays(rules: Rules, own: Links, grown: Links) {
-  require rules.has_figure(own), is_within(own, grown)
-  claim rules.has_figure(grown)
-
-  prove every placed in rules.copies { not is_within(placed, own) or is_within(placed, grown) }
 }
 
 pub proof fn alike_means_same_figures(rules: Rules, first: Position, second: Position) {
@@ -216,7 +200,6 @@ proof fn image_looks_same(rules: Rules, names: Names, from: Links, to: Links) {
   naming.undoing_maps(names, from, to)
   naming.same_count(names, from, to)
   figure_moves(rules, names, from, to)
-  figure_moves(rules, naming.undoing(names), to, from)
 }
 
 pub proof fn figure_has_its_links(rules: Rules, own: Links) {
@@ -228,8 +211,6 @@ pub proof fn figure_has_its_links(rules: Rules, own: Links) {
   prove every placed in rules.copies {
     if is_within(placed, own) { own.count_ones() >= shape.count_ones() }
   } by {
-    links.counts_within(placed, own)
-    prove naming.is_copy(shape, placed)
     prove every names: Names {
       if is_naming(names) and maps(names, shape, placed) {
         shape.count_ones() == placed.count_ones()

@@ -121,8 +121,6 @@ proof fn weight_fits_a_byte(ranks: Row) {
       + (1 << name_of(ranks[6]))
       + (1 << name_of(ranks[7]))
     <= 0xff by bits
-
-  unfold weight(ranks, 8) 9
 }
 
 proof fn counts_by_weight(own: Row, ranks: Row, end: Int) {
@@ -130,13 +128,7 @@ proof fn counts_by_weight(own: Row, ranks: Row, end: Int) {
   decreases end
   claim class_counts(own, ranks, end) <= 0x101 * weight(ranks, end)
 
-  if end > 0 {
-    counts_by_weight(own, ranks, end - 1)
-    prove own[end - 1] <= 0x101
-    prove shifted(own, ranks, end - 1) <= 0x101 * (1 << name_of(ranks[end - 1])) by {
-      cases name_of(ranks[end - 1])
-    }
-  }
+  if end > 0 { counts_by_weight(own, ranks, end - 1) }
 }
 
 proof fn counts_fit(colors: Colors, ranks: Row, dot: Dot) {
@@ -157,24 +149,10 @@ proof fn no_rank_falls(colors: Colors, ranks: Row) {
   claim every dot in 0..8 { ranks[dot] <= ranks_of(next_scores(colors, ranks))[dot] }
 
   scores = next_scores(colors, ranks)
-  prove every dot in 0..8 {
-    ranks[dot] < 8 and ranks[dot] == count_below(ranks, ranks[dot])
-  }
 
   prove every dot in 0..8 { 0 <= scores[dot] - 0x1_0000 * ranks[dot] <= both_bytes } by {
     counts_fit(colors, ranks, dot)
     rank_leads_score(ranks[dot], class_counts(column(colors, dot), ranks, max_dots))
-  }
-
-  prove every a in 0..8 {
-    every b in 0..8 { below(ranks[a], ranks[b]) <= below(scores[a], scores[b]) }
-  }
-
-  prove every dot in 0..8 {
-    count_below(ranks, ranks[dot]) <= count_below(scores, scores[dot])
-  } by {
-    unfold count_below(ranks, ranks[dot])
-    unfold count_below(scores, scores[dot])
   }
 }
 
@@ -192,9 +170,6 @@ proof fn split_is_ranking(ranks: Row, chosen: Dot, split: Row) {
   claim is_ranking(split)
 
   tie_leaves_a_gap(ranks)
-  prove every dot in 0..8 {
-    ranks[dot] < 8 and ranks[dot] == count_below(ranks, ranks[dot])
-  }
 
   prove every dot in 0..8 { split[dot] == count_below(split, split[dot]) } by {
     rise = Int(ranks[dot] == ranks[chosen] and dot != chosen)
@@ -202,13 +177,7 @@ proof fn split_is_ranking(ranks: Row, chosen: Dot, split: Row) {
       below(split[other], split[dot])
         == below(ranks[other], ranks[dot]) + if other == chosen { rise } else { 0 }
     }
-
-    prove count_below(split, split[dot]) == count_below(ranks, ranks[dot]) + rise by {
-      cases chosen
-    }
   }
-
-  counts_are_ranking(split, split)
 }
 
 proof fn choosing_is_finer(ranks: Row, chosen: Dot) {
@@ -218,9 +187,6 @@ proof fn choosing_is_finer(ranks: Row, chosen: Dot) {
   split = put_first(ranks, chosen)
   has_a_tie(ranks)
   split_is_ranking(ranks, chosen, split)
-  prove every dot in 0..8 { ranks[dot] < 8 }
-  prove every dot in 0..8 { ranks[dot] <= split[dot] }
-  prove any dot in 0..8 { ranks[dot] < split[dot] }
 }
 
 spec fn differ_only_at(first: u32, second: u32, a: Dot, b: Dot) -> Bool {
@@ -240,10 +206,7 @@ proof fn finds_twins(colors: Colors, a: Dot, b: Dot) {
   spec neighbors = links_by_class(colors, by_name)
   claim differ_only_at(neighbors[a], neighbors[b], a, b) == are_twins(colors, a, b)
 
-  prove is_ranking(by_name) by bits
-  prove every dot in 0..8 { by_name[dot] == dot }
   counts_fit(colors, by_name, a)
-  counts_fit(colors, by_name, b)
   compares_the_other_dots(neighbors[a], neighbors[b], a, b)
   prove every dot in 0..8 { color_at(neighbors[a], dot) == colors[dot][a] } by {
     counts_are_neighbors(column(colors, a), by_name, max_dots, dot)

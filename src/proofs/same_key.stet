@@ -30,8 +30,6 @@ proof fn same_counts(names: Names, own: Row, ranks: Row, new_own: Row, new_ranks
 proof fn counts_are_total(own: Row, ranks: Row, parts: Row) {
   require every dot in 0..8 { parts[dot] == shifted(own, ranks, dot) }
   claim class_counts(own, ranks, 8) == total(parts) % (1 << 32)
-
-  unfold class_counts(own, ranks, 8) 9
 }
 
 proof fn same_ranks(names: Names, scores: Row, new_scores: Row) {
@@ -69,7 +67,6 @@ proof fn same_twins(names: Names, from: Colors, to: Colors, a: Dot, b: Dot) {
 
   undo = naming.undoing(names)
   prove every dot in 0..8 { to[dot][names[a]] == from[undo[dot]][a] }
-  prove every dot in 0..8 { to[dot][names[b]] == from[undo[dot]][b] }
 }
 
 spec fn twin_marks(colors: Colors, dot: Dot) -> Row {
@@ -95,7 +92,6 @@ proof fn same_first_scores(names: Names, from: Colors, to: Colors) {
       twin_marks(from, dot)[other] == twin_marks(to, names[dot])[names[other]]
     } by {
       same_twins(names, from, to, other, dot)
-      prove are_twins(from, other, dot) == are_twins(from, dot, other)
     }
 
     naming.same_total(names, twin_marks(from, dot), twin_marks(to, names[dot]))
@@ -123,7 +119,6 @@ proof fn same_refined(
   same_ranks(names, next_scores(from, ranks), next_scores(to, new_ranks))
   (next, new_next) = (ranks_of(next_scores(from, ranks)), ranks_of(next_scores(to, new_ranks)))
   same_ranks_in_use(names, next, new_next)
-  naming.same_total(names, ranks, new_ranks)
   naming.same_total(names, next, new_next)
   if is_finer(next, ranks) {
     same_refined(names, from, to, next, new_next, ranks_in_use(next))
@@ -142,7 +137,6 @@ proof fn same_renamed(names: Names, from: Position, to: Position, ranks: Row, ne
   renamed_is_key(to, colors_of(to), new_ranks)
   prove joined(names, names_of(new_ranks)) == names_of(ranks)
   naming.joined_maps(names, names_of(new_ranks), from.red, to.red, red_of(new_stored))
-  naming.joined_maps(names, names_of(new_ranks), from.blue, to.blue, blue_of(new_stored))
   naming.has_one_image(names_of(ranks), from.red, red_of(stored), red_of(new_stored))
   naming.has_one_image(names_of(ranks), from.blue, blue_of(stored), blue_of(new_stored))
 }
@@ -161,7 +155,6 @@ proof fn same_choices(
   claim leads_to(colors_of(to), new_ranks, stored)
 
   (colors, new_colors) = (colors_of(from), colors_of(to))
-  prove carries_colors(names, colors, new_colors)
   same_ranks_in_use(names, ranks, new_ranks)
   naming.same_total(names, ranks, new_ranks)
   if ranks_in_use(ranks) == every_rank {
@@ -224,7 +217,6 @@ proof fn same_keys_to_choose_from(names: Names, from: Position, to: Position, st
   } by {
     twins_can_swap(from, a, b)
     naming.swapping_sorts(names, a, b)
-    naming.joined_renames(swapping(a, b), names, from, from, to)
     same_keys_to_choose_from(joined(swapping(a, b), names), from, to, stored)
   }
 
@@ -244,7 +236,6 @@ proof fn same_smallest(first: Position, second: Position, one: u64, other: u64) 
     if renames(names, first, second) { one == other }
   } by {
     same_keys_to_choose_from(names, first, second, one)
-    naming.undoing_renames(names, first, second)
     same_keys_to_choose_from(naming.undoing(names), second, first, other)
   }
 }

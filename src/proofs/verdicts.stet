@@ -21,8 +21,8 @@ spec fn is_true_entry(rules: Rules, entry: u64) -> Bool {
 
 proof fn facts_rule_out(rules: Rules, position: Position, goal: Goal) {
   spec is_reached = can_force(rules, position, goal)
-  claim facts_for(goal, is_reached) & result_bit(rules, position) == 0 by { cases goal }
-  claim facts_for(goal, not is_reached) & result_bit(rules, position) != 0 by { cases goal }
+  claim facts_for(goal, is_reached) & result_bit(rules, position) == 0
+  claim facts_for(goal, not is_reached) & result_bit(rules, position) != 0
 
   if can_force(rules, position, :win) {
     perfect.win_is_at_least_a_draw(rules, perfect.movers(position), perfect.waiters(position))
