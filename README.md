@@ -92,9 +92,9 @@ position's place in a layer, and how layers are kept and reused. It takes three 
 
 **Only tested:** those layers, reading the command line and moves, and passing the solver's answers
 on to be played and printed, which includes showing the completed figure.
-- In random games, each layer is compared with playing one round into the next layer, back to the
-  one that an opening uses. That's done for 12 figures on eight dots, and random ones on six and
-  seven. A random figure can be any that fits the board.
+- Each layer, back to the one that an opening uses, is compared with playing one round into the
+  next. That's done in random games and where Red is running out of moves, for 12 figures on eight
+  dots and random ones on six and seven. A random figure can be any that fits the board.
 - A plain search checks the last layers, and for two figures the first one on eight dots.
 - In each of the three ways that it keeps layers, the solver agrees with a plain search in every
   position of the triangle, square and claw on seven dots, and in some games on seven and eight from

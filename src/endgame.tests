@@ -44,6 +44,33 @@ fn after_one_round(rules: Rules, position: Position, later: Layer) -> Bool {
   )
 }
 
+// Random games seldom leave Red short of moves, and the layers treat that specially. So for each
+// pattern where it can happen, this has a position in which Blue can take Red's last safe link.
+fn cornered_positions(
+  rules: Rules,
+  endgame: Endgame,
+  level: Int,
+  edit rng: random.Rng,
+) -> List<Position> {
+  var positions = List<Position>()
+  for pattern, red in atlas.patterns(level) {
+    if not endgame.is_playable(level, pattern) { continue }
+    var free = links.list(endgame.board & ~red), blue: Links = 0
+    rng.shuffle(edit free)
+    safe =
+      free.filter(link => endgame.is_playable(level + 1, atlas.step(level, pattern, link).target()))
+    if safe.size > level { continue }
+
+    wanted = safe + free.filter(link => not safe.has(link))
+    for link in wanted[1..level] { blue |= links.only(link) }
+    if not rules.copies.any(placed => placed & blue == placed) {
+      positions.push(Position { red, blue })
+    }
+  }
+
+  positions
+}
+
 // The early layers are too far from the end for many plain searches, so each is checked against
 // the next one. Returns each level with the answers that it gave.
 fn expect_layers_follow(rules: Rules, goal: Goal, edit rng: random.Rng) -> Set<(Int, Bool)> {
@@ -57,6 +84,10 @@ fn expect_layers_follow(rules: Rules, goal: Goal, edit rng: random.Rng) -> Set<(
       position = replay(rules, moves[..played]).position
       expect layer.lookup(position) == after_one_round(rules, position, later)
       answers.add((layer.level, layer.lookup(position)))
+    }
+
+    for position in cornered_positions(rules, endgame, layer.level, edit rng) {
+      expect layer.lookup(position) == after_one_round(rules, position, later)
     }
 
     // As in the book, the next layer is written over an old one.
