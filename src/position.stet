@@ -7,6 +7,8 @@ pub table Player | title: Str {
 }
 
 pub fn Player.other(self) -> Player {
+  claim result != self
+
   if self is :red { :blue } else { :red }
 }
 

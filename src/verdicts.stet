@@ -11,6 +11,8 @@ pub type Goal = at_least_a_draw | win
 
 // A player reaches a goal exactly when their opponent misses this one.
 pub fn Goal.for_opponent(self) -> Goal {
+  claim result != self
+
   if self is :win { :at_least_a_draw } else { :win }
 }
 
