@@ -44,3 +44,9 @@ status=0
 "$PROGRAM" solve AB AB 2> out || status=$?
 [ "$status" -eq 2 ]
 expect_text 'avoid: move 2 (AB): that link is already colored'
+
+# Standard output is open only for reading here, so every write fails.
+status=0
+"$PROGRAM" --help 1< /dev/null 2> out || status=$?
+[ "$status" -eq 1 ] || { echo "help that couldn't be written exited with $status"; exit 1; }
+expect_text 'avoid: "standard output"'
