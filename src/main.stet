@@ -68,7 +68,12 @@ fn figure_list() -> Text {
     .join("")
 }
 
-fn run(options: Options) {
+fn run() {
+  options = cli.parse<Options>("avoid", Env.args().map(word => word[..])) catch stop {
+    if stop.reason is not :help { fail stop }
+    return io.write_stdout(stop.help.map(line => "{line}\n").join(""))
+  }
+
   style: Style = if terminal.palette(:output) is :plain | :no_color { :plain } else { :colored }
   match options.command {
     :solve(moves, solve) =>
@@ -79,9 +84,9 @@ fn run(options: Options) {
 }
 
 fn main() -> u8 {
-  options = cli.read<Options>("avoid") catch e { return cli.report(e) }
-  run(options) catch failure {
+  run() catch failure {
     return match failure {
+      cli.Error(bad) => io.report(2, "avoid: {bad} (see --help)")
       BadSetup(bad) => io.report(2, "avoid: {system.unquoted_line(bad.message)}")
       io.Error(reason) => io.report(1, "avoid: {reason}")
     }

@@ -67,6 +67,16 @@ test "it lists the named figures" with scenarios {
   })
 }
 
+test "it prints the help of the command that was given" with scenarios {
+  (arguments, usage) =
+    each(("--help", "avoid [options] COMMAND"), ("play -h", "avoid play [options] [MOVES...]"))
+  with_tool(() => {
+    helped = run_command(arguments)
+    expect helped.exit_code == 0 and helped.stderr == ""
+    expect helped.stdout.starts_with("usage: {usage}\n") and helped.stdout.ends_with("--help\n")
+  })
+}
+
 test "a game that can't be set up is refused" with scenarios {
   (arguments, message) = each(
     ("solve -d 3 -f square", "the square needs more than 3 dots"),
