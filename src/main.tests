@@ -2,7 +2,8 @@
 import random
 import server/scenarios { CommandResult, run_command }
 import ./minimax { Minimax }
-import ./samples { link_named, links_named, random_opening, replay, rules_for }
+import ./samples { link_named, links_named, random_opening, random_rules, replay, rules_for }
+import ./solver { Verdict }
 
 fn with_tool(scene: fn()) { scenarios.run(main, autostart: false, scene) }
 
@@ -220,6 +221,135 @@ test "each move that the computer prints keeps a plain search's verdict" with sc
     }
 
     expect game.ending is not none
+  })
+}
+
+table in_words(verdict: Verdict) -> Str {
+  :win_for(:red)  => "With perfect play, Red wins."
+  :win_for(:blue) => "With perfect play, Blue wins."
+  :draw           => "With perfect play, it's a draw."
+}
+
+// The last grid shows every link's color, and the last line tells how the game really ended.
+fn expect_true_ending(output: Str, game: Game) {
+  (lines, figure) = (output.lines(), game.rules.figure.name)
+  last_line = lines.last() else panic("nothing was printed")
+  var shown: links.Links = 0
+  if game.ending is some(:loss(loser, _)) {
+    (lost, won) = if loser is :red { ("Red", "Blue") } else { ("Blue", "Red") }
+    named = last_line.strip_prefix("{lost} completed the {figure} ")
+        ?.strip_suffix(" and loses. {won} wins.")
+      else panic("{last_line}")
+    shown = links_named(named)
+    expect game.rules.copies.has(shown) and links.is_within(shown, game.position.links_of(loser))
+  } else {
+    expect game.ending == :draw
+    expect last_line == "Every link is colored, and nobody completed the {figure}. It's a draw."
+  }
+
+  for row, letter in "ABCDEFGH".bytes[..game.rules.dots] {
+    cells = lines.last_where(line => line.starts_with("{Char(letter)} ")) else panic("no such row")
+    for column in 0..game.rules.dots {
+      if column == row { continue }
+      link = links.between(row, column)
+      is_red = links.has(game.position.red, link)
+      mark = if is_red { "r" } else if links.has(game.position.blue, link) { "b" } else { "." }
+      expect "{cells} "[2 + 3 * column..].starts_with(
+        if links.has(shown, link) { "[{mark}]" } else { " {mark} " }
+      )
+    }
+  }
+}
+
+// The people ask for a hint before each try, and try every link in a random order.
+fn expect_true_game(rules: Rules, computer: Computer, edit rng: random.Rng) -> Game {
+  var game = Game.new(rules), plain = Minimax { rules }, moves = List<Text>()
+  var tries = links.list(links.among(rules.dots))
+  rng.shuffle(edit tries)
+  options = "-d {rules.dots} -f '{links.names(rules.figure.shape)}'"
+  input = tries.map(link => "hint\n{links.name(link)}\n").join("")
+  output = run_command("play -c {computer} {options}", input: input).stdout
+  expect output.lines()[1] == in_words(plain.verdict(game.position))
+
+  for line in output.lines() {
+    (mover, verdict) = (game.position.mover(), plain.verdict(game.position))
+    is_computers_turn = computer is :both or computer.name == mover.name
+    var move: links.Link? = none
+    match line.words().list() {
+      [.., color, "colors", word] => {
+        expect is_computers_turn and color.lower_ascii() == mover.name
+        expect plain.verdict(game.position.after(link_named(word[..2]))) == verdict
+        move = link_named(word[..2])
+      }
+      [whose, "move:", "Try", word, ..] => {
+        expect not is_computers_turn and whose.lower_ascii() == "{mover.name}'s"
+        expect plain.verdict(game.position.after(link_named(word[..2]))) == verdict
+        expect line.ends_with(in_words(verdict))
+        move = tries.remove(0)
+      }
+      else => {}
+    }
+
+    if move is some(link) and not links.has(game.position.colored(), link) {
+      game.play(link)
+      moves.push(links.name(link))
+    }
+  }
+
+  expect_true_ending(output, game)
+  expect_true_ending(run_command("solve {options} {moves.join(" ")}").stdout, game)
+  game
+}
+
+test "all that's printed in a game is true" (size: u8, computer: Computer, seed: u64)
+    with scenarios {
+  var rng = random.new(seed)
+  drawn = links.names(random_rules(2 + size % 4, edit rng).figure.shape)
+  with_tool(() => {
+    _ = expect_true_game(rules_for(2 + size % 4, drawn), computer, edit rng)
+  })
+}
+
+// Few random games end in a win for Red, so these make sure that some do.
+test "all that's printed is true when Blue completes the figure" with scenarios {
+  var rng = random.new(1)
+  with_tool(() => {
+    games = List.filled_by(10, _ => expect_true_game(rules_for(5, "AB,BC,CD"), :red, edit rng))
+    expect games.any(game => game.ending is some(:loss(:blue, _)))
+  })
+}
+
+test "solve prints a plain search's verdicts for either player" (size: u8, seed: u64)
+    with scenarios {
+  var rng = random.new(seed)
+  rules = random_rules(3 + size % 4, edit rng)
+  moves = random_opening(rules, 1 + rng.below(9), edit rng)
+  game = replay(rules, moves)
+  options = "-d {rules.dots} -f '{links.names(rules.figure.shape)}'"
+  with_tool(() => {
+    output =
+      run_command("solve -e {options} {moves.map(link => links.name(link)).join(" ")}").stdout
+    var plain = Minimax { rules }, expected = Map<Text, links.Links>()
+    (mover, verdict) = (game.position.mover(), plain.verdict(game.position))
+    expect output.contains("\n{mover.title} to move. {in_words(verdict)}\n")
+    best = link_named(line_starting(output, "A best move: ").trim_prefix("A best move: "))
+    expect plain.verdict(game.position.after(best)) == verdict
+
+    for link in links.list(rules.free_links(game.position)) {
+      outcome = match plain.verdict(game.position.after(link)) {
+        :win_for(winner) => if winner == mover { "win" } else { "lose" }
+        :draw => "draw"
+      }
+
+      expected.get_or_insert("Moves that {outcome}", 0) |= links.only(link)
+    }
+
+    listed = output.lines().filter(line => line.starts_with("Moves that ")).map(line => {
+      (heading, names) = line.cut(':')
+      (Text(heading), links_named(names else panic("no colon")))
+    })
+
+    expect listed.size == expected.size and Map.of_pairs(listed) == expected
   })
 }
 
