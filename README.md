@@ -96,10 +96,13 @@ on to be played and printed, which includes showing the completed figure.
   next. That's done in random games and where Red is running out of moves, for 12 figures on eight
   dots and random ones on six and seven. A random figure can be any that fits the board.
 - A plain search checks the last layers, and for two figures the first one on eight dots.
+- Every renumbering of a sheet that any figure can need is run, and 20 of its marks are checked.
 - In each of the three ways that it keeps layers, the solver agrees with a plain search in every
   position of the triangle, square and claw on seven dots, and in some games on seven and eight from
   16 free links on. So do the moves that `play` and `solve --every-move` print, in a few on seven.
-- slow/ extends that to every position of the named figures and two wider ones on seven dots, and of
+- In random games on up to five dots, so do the printed verdicts and hints, and the last grid and
+  the announcement are compared with the referee's.
+- slow/ compares the solver in every position of the named figures and two wider ones on seven dots, and of
   the triangle, path and claw on eight. It also has the winners that a search to the end gave for 14
   figures on eight.
 

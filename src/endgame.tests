@@ -1,4 +1,5 @@
 import random
+import ./marks { has_mark, random_rows }
 import ./minimax { Minimax }
 import ./samples { random_opening, random_rules, replay, rules_for, safe_links }
 
@@ -158,4 +159,55 @@ test "for random figures on eight dots, each layer follows from the next" {
   seed = each(1..=8)
   var rng = random.new(u64(seed))
   _ = expect_layers_follow(random_rules(8, edit rng), Goal.all[seed % 2], edit rng)
+}
+
+// Whatever the figure, these are all the renumberings that solving can ask for. So none of them
+// crashes or hangs, and each sends a sample of the marks where the step's renaming says.
+test "every step on seven and eight dots renumbers a sheet as it renames the links" {
+  set_time_limit(300s)
+  dots = each(7, 8)
+  endgame = Endgame.new(rules_for(dots, "AB"))
+  var rng = random.new(1)
+  for level in dots - 2..endgame.playable.size - 2 {
+    items = endgame.span.count_ones() - level - 1
+    packed = random_rows(packing.slot_count(items), 1, edit rng)
+    for pattern, red in atlas.patterns(level) {
+      if not links.is_within(red, endgame.board) { continue }
+      links.for_each(endgame.board & ~red, link => {
+        expect_renumbered(endgame, level, pattern, link, packed, edit rng)
+      })
+    }
+  }
+}
+
+fn expect_renumbered(
+  endgame: Endgame,
+  level: Int,
+  pattern: Int,
+  link: Link,
+  packed: [Row],
+  edit rng: random.Rng,
+) {
+  step = atlas.step(level, pattern, link)
+  others = endgame.span & ~atlas.patterns(level)[pattern]
+  later_others = endgame.span & ~atlas.patterns(level + 1)[step.target()]
+  (items, renaming) = (later_others.count_ones(), step.renaming())
+  var rows = List.filled(sheet.row_count(items + 1), blank)
+  var spare = List.filled(sheet.row_count(items), sheet.full)
+  goals = endgame.items_before(step, others, later_others)
+  shuffle.merge(packed, level, goals, item_of(link, others), edit rows, edit spare)
+
+  for _ in 0..20 {
+    blue = random_subset(others, level, edit rng)
+    renamed = atlas.rename(blue & endgame.board, renaming) | (blue & ~endgame.board)
+    expect has_mark(rows, as_items(blue, others))
+      == (not links.has(blue, link)
+        and packing.is_marked(packed, items, as_items(renamed, later_others)))
+  }
+}
+
+fn random_subset(choices: Links, size: Int, edit rng: random.Rng) -> Links {
+  var set: Links = 0
+  while set.count_ones() < size { set |= links.only(rng.below(max_links)) & choices }
+  set
 }
