@@ -104,7 +104,8 @@ on to be played and printed, which includes showing the completed figure.
   the announcement are compared with the referee's.
 - slow/ compares the solver in every position of the named figures and two wider ones on seven dots, and of
   the triangle, path and claw on eight. It also has the winners that a search to the end gave for 14
-  figures on eight.
+  figures on eight, and checks which patterns contain the figure for every figure of up to 14 links
+  on seven and eight. Red never gets more.
 
 The gate's tests run without vector instructions, and `stet test --optimized` runs them with. The
 gate doesn't run slow/ either. Build each .stet file there as a program, and run it. Pass each .sh
