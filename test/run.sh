@@ -33,6 +33,12 @@ expect_text 'With perfect play, Blue wins.'
 expect_text 'Red completed the square'
 [ "$(grep -o '\[r\]' out | wc -l)" -eq 8 ]  # The grid has each link twice.
 
+# Red wins only a few games, and none of the named ones.
+"$PROGRAM" --dots 8 --figure AB,AC,AD,EF,GH play --computer both > out
+expect_text 'With perfect play, Red wins.'
+expect_text 'Blue completed the figure'
+[ "$(grep -o '\[b\]' out | wc -l)" -eq 10 ]
+
 "$PROGRAM" --dots 8 --figure AB,AC,AD,AE,AF,AG,AH play --computer both > out
 expect_text "With perfect play, it's a draw."
 expect_text "Every link is colored, and nobody completed the figure. It's a draw."
