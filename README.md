@@ -107,9 +107,11 @@ on to be played and printed, which includes showing the completed figure.
   figures on eight, and checks which patterns contain the figure for every figure of up to 14 links
   on seven and eight. Red never gets more.
 
-The gate's tests run without vector instructions, and `stet test --optimized` runs them with. The
-gate doesn't run slow/ either. Build each .stet file there as a program, and run it. Pass each .sh
-file the built `avoid`.
+The gate's tests run without vector instructions, and `stet test --optimized` runs them with. In the
+gate, test/optimized.sh only compares five commands' output from builds with and without them.
+
+The gate doesn't run slow/. Build each .stet file there as a program, and run it. Pass each .sh file
+the built `avoid`.
 
 **Checked at run time:** if the computer can't find a move that keeps its verdict, or the referee
 refuses its move, the program stops with an error.
