@@ -77,6 +77,8 @@ return, so they don't rule out a crash or a hang.
 - If nobody loses, the game is drawn exactly when the links run out.
 - A move is allowed exactly when the game is on and the link is free. It colors just that link, and
   the turn passes. A refused move changes nothing.
+- A word is read as a link exactly when it's that link's two letters, and a link is printed as
+  those. The list that a set's names are printed from has just that set's links.
 - The computer chooses a free link, and completes the figure only if every free link would.
 - When the counting shortcut gives an answer, it's the true one.
 - If a run starts with at most 15 free links, as every game on up to six dots does, the solver's
@@ -90,8 +92,9 @@ position's place in a layer, and how layers are kept and reused. It takes three 
 - The endgame knows which of Red's patterns contain the figure. That's only tested too.
 - Each step in the atlas only renames the dots. The build checks them all, with a proved check.
 
-**Only tested:** those layers, reading the command line and moves, and passing the solver's answers
-on to be played and printed, which includes showing the completed figure.
+**Only tested:** those layers, reading the command line and splitting the input into words, and
+passing the solver's answers on to be played and printed, which includes showing the completed
+figure.
 - Each layer, back to the one that an opening uses, is compared with playing one round into the
   next. That's done in random games and where Red is running out of moves, for 12 figures on eight
   dots and random ones on six and seven. A random figure can be any that fits the board.

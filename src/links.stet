@@ -74,22 +74,42 @@ pub inline fn for_each(set: Links, visit: fn(Int)) {
 
 // Returns the links in alphabetical order, which is how people expect to read them.
 pub fn list(set: Links) -> List<Link> {
+  claim every link in 0..max_links { result.has(link) == has(set, link) }
+
   var found = List<Link>()
-  for_each(set, link => found.push(link))
+  for_each(set, link => {
+    invariant every done in 0..max_links { found.has(done) == (done < link and has(set, done)) }
+
+    found.push(link)
+  })
+
   found.sorted_by(link => ends(link))
 }
 
 pub fn dot_name(dot: Dot) -> Text { "{Char(u8('A' + dot))}" }
 
 pub fn name(link: Link) -> Text {
+  claim spells(result.bytes, link)
+
   (low, high) = ends(link)
   dot_name(low) + dot_name(high)
 }
 
 pub fn names(set: Links) -> Text { list(set).map(link => name(link)).join(" ") }
 
+spec fn is_letter_for(letter: u8, dot: Dot) -> Bool { letter == 'A' + dot or letter == 'a' + dot }
+
+spec fn spells(word: [u8], link: Link) -> Bool {
+  (low, high) = ends(link)
+  word.size == 2
+    and ((is_letter_for(word[0], low) and is_letter_for(word[1], high))
+      or (is_letter_for(word[0], high) and is_letter_for(word[1], low)))
+}
+
 // Reads two different letters, in either order and either case.
 pub fn parse(word: [u8]) -> Link? {
+  claim every link in 0..max_links { (result == link) == spells(word, link) }
+
   [first, second] = word else return none
   a = try parse_dot(first)
   b = try parse_dot(second)
