@@ -25,7 +25,8 @@ const separators = ascii_set(", ")
 // Reads a figure's name, or its links, as in "AB,BC,CA".
 pub fn Figure.parse(text: Str) -> Figure? {
   if Named.from_name(text.lower_ascii()) is some(named) {
-    return Figure { name: named.name, shape: try parse_shape(named.drawing) }
+    shape = parse_shape(named.drawing) else panic("a named figure's drawing is a list of links")
+    return Figure { name: named.name, shape }
   }
 
   Figure { name: "figure", shape: try parse_shape(text) }

@@ -60,6 +60,11 @@ test "a figure can be named or drawn" {
   expect figure(each("AB,BC,CA", "ac, cb, ba", "AB BC CA")).shape == figure("triangle").shape
 }
 
+test "any figure is read as it was drawn" (bits: u32) {
+  shape = bits % links.among(max_dots) + 1
+  expect figure(links.names(shape).replace(" ", each(" ", ",", ", "))).shape == shape
+}
+
 test "other text isn't a figure" {
   expect Figure.parse(each("", ",", "circle", "AB,BA", "AB,CC", "AB,HI", "ABC")) is none
 }
