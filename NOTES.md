@@ -33,4 +33,4 @@
   but never on the number of cores or on timing.
 - Quitting, or ending the input, announces no result and exits with 0. A bad option or starting
   move exits with 2, and a failure to read or write with 1.
-- Links are in color on a terminal, unless NO_COLOR is set.
+- Links are in color on a terminal, unless NO_COLOR has a value, or TERM is unset or `dumb`.

@@ -86,9 +86,10 @@ return, so they don't rule out a crash or a hang.
 
 **Proved, provided that the layers were solved correctly:** that last rule, from any position, for
 `solve`, `solve --every-move` and `play`. The proof covers the table, the searches, finding a
-position's place in a layer, and how layers are kept and reused. It takes three things on trust:
+position's place in a layer, and which of the kept layers answers a question. It takes three things
+on trust:
 - The bit that's stored and read for each position is right. So sheet.stet, packing.stet,
-  shuffle.stet and the solving in endgame.stet are only tested.
+  shuffle.stet, the solving in endgame.stet and reusing an old layer's memory are only tested.
 - The endgame knows which of Red's patterns contain the figure. That's only tested too.
 - Each step in the atlas only renames the dots. The build checks them all, with a proved check.
 
