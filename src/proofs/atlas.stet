@@ -185,7 +185,6 @@ proof fn step_is_sound(level: Int, pattern: Int, link: Link) {
     is_naming(step_at(level, pattern, link).names())
 
   unfold is_sound(levels)
-  unfold is_sound_step(levels, level, pattern, link)
 }
 
 pub proof fn renames_set(

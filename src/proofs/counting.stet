@@ -229,10 +229,4 @@ proof fn side_gives_bounds(rules: Rules, side: Side, own: Links, free: Links, ke
   } by {
     safe_means_safe(rules, side, own, free, link)
   }
-
-  prove every added: Links {
-    if is_within(added, kept) and not side.forbids(kept) {
-      is_within(added, free) and not side.forbids(added)
-    }
-  }
 }

@@ -170,10 +170,6 @@ proof fn forbids_the_rest(before: Side, link: Link, now: Side, added: Links) {
   } by {
     prove is_hazard(hazard & ~move, now.safe, now.moves_left)
   }
-
-  prove every rest in now.hazards {
-    any hazard in before.hazards { rest == hazard & ~move }
-  }
 }
 
 proof fn opponents_move_describes(

@@ -17,7 +17,6 @@ proof fn lists_safe_moves(rules: Rules, view: Outlook) {
   claim free == perfect.left(rules, movers(position), waiters(position))
 
   prove links.is_within(view.mover.safe, free)
-  prove free == perfect.left(rules, movers(position), waiters(position))
 }
 
 proof fn makes_safe_move(rules: Rules, view: Outlook, link: Link, goal: Goal) {
