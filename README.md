@@ -104,12 +104,13 @@ figure.
 - In each of the three ways that it keeps layers, the solver agrees with a plain search in every
   position of the triangle, square and claw on seven dots, and in some games on seven and eight from
   16 free links on. So do the moves that `play` and `solve --every-move` print, in a few on seven.
-- In random games on up to five dots, so do the printed verdicts and hints, and the last grid and
-  the announcement are compared with the referee's.
-- slow/ compares the solver in every position of the named figures and two wider ones on seven dots, and of
-  the triangle, path and claw on eight. It also has the winners that a search to the end gave for 14
-  figures on eight, and checks which patterns contain the figure for every figure of up to 14 links
-  on seven and eight. Red never gets more.
+- In random games on up to five dots, the printed verdicts and hints are compared with a plain
+  search, and the last grid and the announcement with the referee.
+- slow/ compares the solver with a plain search in every position of the named figures and two wider
+  ones on seven dots, and of the triangle, path and claw on eight. It also has the winners that a
+  search to the end gave for 14 figures on eight.
+- slow/ checks which patterns contain the figure, on seven and eight dots, for every figure of up to
+  14 links. Red never gets more.
 
 The gate's tests run without vector instructions, and `stet test --optimized` runs them with. In the
 gate, test/optimized.sh only compares five commands' output from builds with and without them.
