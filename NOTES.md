@@ -1,10 +1,7 @@
 # Notes
 
 ## Open questions
-- How many is "a few dots"? We take 2 to 8. Eight dots have 28 links, so both edge masks and a
-  verdict fit in one 64-bit word. Nine dots have some 700 times as many positions.
-- SPEC.md doesn't say what happens when the links run out and nobody has completed the figure. We
-  call that a draw.
+None.
 
 ## Rules that must always hold
 1. Renaming the dots never changes a position's key or its verdict.
@@ -14,8 +11,14 @@
 4. The winner that's reported is the one who wins with perfect play.
 5. The computer never gives up a win, or a draw.
 6. The players take turns, a link is colored only once, and a refused move changes nothing.
+7. Each verdict in a review is that of perfect play, and a move is called a slip exactly when it
+   worsens its player's result.
+8. After an undo, it's as if those moves had never been played: the same grid, turn and verdicts,
+   and the computer still never gives up a win or a draw.
+9. A review or a refused undo never changes the game.
 
 ## Other rules
+- If the links run out and nobody has completed the figure, it's a draw.
 - A figure is complete even if other links, of either color, cross it or join its dots.
 - A drawn figure is forbidden wherever it fits, whichever letters were used to draw it. It needn't
   be connected.
@@ -25,12 +28,22 @@
 - If a move completes the figure in several places, one of them is shown.
 - When it's lost, the computer still plays a safe link while there is one.
 - A link can be typed in either order and either case. In `play`, a bad move is asked for again.
+  The words `hint`, `undo`, `review` and `quit` work in either case, and a line can be any length.
+- `review` refuses what `solve` does, and then prints no review. It lists links alphabetically.
+- A player who is already lost can't slip. If they complete the figure while some free links
+  wouldn't have, the review lists those as still safe.
+- Reviewing any game on eight dots takes under two seconds.
+- In `play`, starting moves are reviewed and taken back like any others.
+- `undo N` has one space and then only digits. If anything else follows `undo` and a space, or
+  there's no such move, the undo is refused, even after the game has ended.
+- When a game ends, even by its starting moves, `play` asks "Undo, review or quit", unless the
+  computer plays both colors. Any other answer only asks again.
 - A key depends only on the colored links, and not on the figure or on how many dots are unused.
   Swapping the two colors isn't a renaming.
 - The table is built afresh for each run, and nothing is saved. "Positions in the table" counts
   those that were searched, and not those in the endgame's solved layers.
-- Among equally good moves, the computer's choice can depend on what it has searched in that run,
-  but never on the number of cores or on timing.
-- Quitting, or ending the input, announces no result and exits with 0. A bad option or starting
-  move exits with 2, and a failure to read or write with 1.
+- Among equally good moves, the computer's choice can depend on what it has searched since the
+  start or the last undo, but never on a review, the number of cores or timing.
+- Quitting, or ending the input, exits with 0, and an unfinished game gets no result. A bad option
+  or starting move exits with 2, and a failure to read or write with 1.
 - Links are in color on a terminal, unless NO_COLOR has a value, or TERM is unset or `dumb`.
