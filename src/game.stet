@@ -41,6 +41,7 @@ pub table Refusal | reason: Str {
 
 pub type Game {
   pub readonly rules: Rules,
+  pub readonly moves: List<Link>,
   pub readonly position: Position,
   pub readonly ending: Ending?,
 }
@@ -62,7 +63,9 @@ pub type Game {
   claim if @ending is some(:draw) { @rules.free_links(@position) == 0 }
   claim if @ending is none { @rules.free_links(@position) != 0 }
 
-pub fn Game.new(take rules: Rules) -> Game { Game { rules, position: Position {}, ending: none } }
+pub fn Game.new(take rules: Rules) -> Game {
+  Game { rules, moves: [], position: Position {}, ending: none }
+}
 
 // Colors a link for the player whose turn it is.
 pub fn Game.play(edit self, link: Link) {
@@ -87,6 +90,7 @@ pub fn Game.play(edit self, link: Link) {
 
   mover = @position.mover()
   proof perfect.turn_passes(@rules, @position, link)
+  @moves.push(link)
   @position = @position.after(link)
   own = @position.links_of(mover)
   if @rules.copies.first_where(placed => links.is_within(placed, own)) is some(completed) {
@@ -94,4 +98,11 @@ pub fn Game.play(edit self, link: Link) {
   } else if @rules.free_links(@position) == 0 {
     @ending = :draw
   }
+}
+
+// Returns the game as it would be after a move that's known to be allowed.
+pub fn Game.after(self, link: Link) -> Game {
+  var next = copy self
+  next.play(link) catch refusal { panic("a move was wrongly refused: {refusal.reason}") }
+  next
 }

@@ -27,6 +27,13 @@ test "a move that isn't allowed is refused" {
   expect over.play(link_named("AB")) fails :game_over
 }
 
+test "a game remembers its moves in order, and not those that were refused" {
+  var game = game_after(4, "triangle", "CD AB")
+  expect game.play(link_named("AB")) fails :already_colored
+  expect game.after(link_named("AC")).moves == ["CD", "AB", "AC"].map(word => link_named(word))
+  expect game.moves.size == 2
+}
+
 test "a figure has to fit on the board" {
   square = Figure.parse("square") else panic("not a figure")
   expect Rules.of(3, square) is none and Rules.of(4, square) is not none

@@ -25,9 +25,7 @@ fn moves_by_verdict(game: Game, edit solver: Solver) -> Text {
   mover = game.position.mover()
   var winning: Links = 0, drawing: Links = 0, losing: Links = 0
   for link in links.list(game.rules.free_links(game.position)) {
-    var next = copy game
-    next.play(link) catch refusal { panic("a free link was refused: {refusal.reason}") }
-    match solver.verdict(next) {
+    match solver.verdict(game.after(link)) {
       :win_for(winner) if winner == mover => winning |= links.only(link)
       :win_for(_) => losing |= links.only(link)
       :draw => drawing |= links.only(link)

@@ -63,3 +63,14 @@ pub fn replay(rules: Rules, moves: [Link]) -> Game {
   for link in moves { game.play(link) }
   game
 }
+
+// Plays safe links for a while, and then any free ones. The game may not be finished.
+pub fn random_game(rules: Rules, edit rng: random.Rng) -> Game {
+  free_count = rng.below(1 + links.among(rules.dots).count_ones())
+  var game = replay(rules, random_opening(rules, free_count, edit rng))
+  while game.ending is none and rng.below(8) != 0 {
+    game.play(rng.choice(links.list(rules.free_links(game.position))) else panic("it's not full"))
+  }
+
+  game
+}
