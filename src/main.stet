@@ -24,6 +24,7 @@ type Command =
   // say who wins, from the start or after some moves such as AB CD
   | solve(moves: List<Text>, Solve)
   | play(moves: List<Text>, Play)  // play a game, from the start or after some moves
+  | review(moves: List<Text>)      // go over a game's moves, and show where a player slipped
   | figures                        // list the figures that have names
 
 data Solve {
@@ -79,6 +80,7 @@ fn run() {
     :solve(moves, solve) =>
       io.write_stdout(report.solution(set_up(options, moves), solve.every_move, style))
     :play(moves, play) => session.play(set_up(options, moves), play.computer, style)
+    :review(moves) => io.write_stdout(report.review_of(set_up(options, moves), style))
     :figures => io.write_stdout(figure_list())
   }
 }

@@ -12,8 +12,10 @@ pub data Review { start: Verdict, moves: List<Judged> }
 pub data Judged { mover: Player, link: Link, verdict: Verdict, remark: Remark? }
 
 pub type Remark =
-  | slip(lost: Verdict, better: Links)  // Each of the better moves would have kept that verdict.
+  | slip(given_up: Verdict, better: Links)  // Each of the better moves would have kept that verdict.
   | still_safe(Links)  // The player was lost, but didn't have to complete the figure yet.
+
+pub fn Judged.is_slip(self) -> Bool { @remark is some(:slip(_, _)) }
 
 // The solver should be new. It's asked about the moves in order, which is what it's quick at.
 pub fn Review.of(game: Game, edit solver: Solver) -> Review {

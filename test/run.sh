@@ -52,7 +52,7 @@ status=0
 expect_text 'avoid: move 2 (AB): that link is already colored'
 
 # Standard output is open only for reading here, so every write fails.
-for command in --help 'play --help' solve play figures; do
+for command in --help 'play --help' solve play review figures; do
   status=0
   "$PROGRAM" $command < /dev/null 1< /dev/null 2> out || status=$?
   [ "$status" -eq 1 ] || { echo "'$command' couldn't write, and exited with $status"; exit 1; }
