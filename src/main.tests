@@ -116,7 +116,7 @@ test "a person can ask for a hint, make mistakes and finish a game" with scenari
   expected = """
     Avoid the figure (AB BC) on 3 dots.
     With perfect play, Blue wins.
-    Type a link such as AB, or hint, or quit.
+    Type a link such as AB, or hint, review or quit.
 
        A  B  C
     A     .  .
@@ -124,7 +124,7 @@ test "a person can ask for a hint, make mistakes and finish a game" with scenari
     C  .  .
 
     Red's move: Try AB. With perfect play, Blue wins.
-    Red's move: Type a link such as AB, or hint, or quit.
+    Red's move: Type a link such as AB, or hint, review or quit.
     Red's move: You can't color AD: that link isn't on this board.
     Red's move: Blue colors AC.
 
@@ -520,5 +520,13 @@ test "a review of no moves has just the empty board" with scenarios {
     """
   with_tool(() => {
     expect run_command("review -d 2 -f AB") == CommandResult { stdout: expected }
+  })
+}
+
+test "in a game, review prints what the command would, and asks again" with scenarios {
+  with_tool(() => {
+    reviewed = run_command("review -d 5 AB CD AC").stdout
+    expect run_command("play -d 5 -c neither AB CD", input: "AC\nReview\nquit\n").stdout
+      .ends_with("\nBlue's move: {reviewed}Blue's move: The game wasn't finished.\n")
   })
 }

@@ -4,6 +4,7 @@ import ./display { Style }
 import ./game { Game }
 import ./links
 import ./position { Player }
+import ./report
 import ./solver { Solver }
 
 // The colors that the computer plays.
@@ -16,7 +17,7 @@ table is_computer(computer: Computer, player: Player) -> Bool {
   _     | _     => false
 }
 
-const instructions = "Type a link such as AB, or hint, or quit."
+const instructions = "Type a link such as AB, or hint, review or quit."
 
 pub fn play(take game: Game, computer: Computer, style: Style) {
   var solver = Solver.new(game.rules, :whole_game), input = io.stdin()
@@ -38,7 +39,7 @@ pub fn play(take game: Game, computer: Computer, style: Style) {
       say("{mover.title} colors {links.name(link)}.")
     } else {
       say("\n{display.board(game, style)}")
-      if take_turn(edit game, edit solver, edit input) is :left {
+      if take_turn(edit game, edit solver, edit input, style) is :left {
         return say("The game wasn't finished.")
       }
     }
@@ -48,7 +49,7 @@ pub fn play(take game: Game, computer: Computer, style: Style) {
 type Turn = moved | left
 
 // Asks until the person makes a move that's allowed, quits or ends the input.
-fn take_turn(edit game: Game, edit solver: Solver, edit input: io.Reader) -> Turn {
+fn take_turn(edit game: Game, edit solver: Solver, edit input: io.Reader, style: Style) -> Turn {
   loop {
     io.write_stdout("{game.position.mover().title}'s move: ")
     line = input.read_line() else {
@@ -61,6 +62,8 @@ fn take_turn(edit game: Game, edit solver: Solver, edit input: io.Reader) -> Tur
     if word.equals_no_case_ascii("hint") {
       best = links.name(solver.best_move(game))
       say("Try {best}. With perfect play, {display.verdict(solver.verdict(game))}.")
+    } else if word.equals_no_case_ascii("review") {
+      io.write_stdout(report.review_of(game, style))
     } else if links.parse(word) is some(link) {
       game.play(link) catch refusal {
         say("You can't color {links.name(link)}: {refusal.reason}.")
