@@ -106,3 +106,15 @@ pub fn Game.after(self, link: Link) -> Game {
   next.play(link) catch refusal { panic("a move was wrongly refused: {refusal.reason}") }
   next
 }
+
+// Takes back the move with that number, counting from 1, and all later ones. Returns them in the
+// order played, or none if there's no such move.
+pub fn Game.take_back(edit self, number: Int) -> List<Link>? {
+  if number < 1 or number > @moves.size { return none }
+
+  var earlier = Game.new(@rules)
+  for link in @moves[..number - 1] { earlier = earlier.after(link) }
+  taken = copy @moves[number - 1..]
+  self = earlier
+  taken
+}

@@ -34,6 +34,14 @@ test "a game remembers its moves in order, and not those that were refused" {
   expect game.moves.size == 2
 }
 
+test "taking back a move takes back the later ones, and reopens a finished game" {
+  var game = game_after(5, "triangle", "AB AD BC AE AC")
+  expect game.take_back(each(-1, 0, 6)) is none
+  expect game == game_after(5, "triangle", "AB AD BC AE AC")
+  expect game.take_back(4) == ["AE", "AC"].map(word => link_named(word))
+  expect game == game_after(5, "triangle", "AB AD BC")
+}
+
 test "a figure has to fit on the board" {
   square = Figure.parse("square") else panic("not a figure")
   expect Rules.of(3, square) is none and Rules.of(4, square) is not none

@@ -116,7 +116,7 @@ test "a person can ask for a hint, make mistakes and finish a game" with scenari
   expected = """
     Avoid the figure (AB BC) on 3 dots.
     With perfect play, Blue wins.
-    Type a link such as AB, or hint, review or quit.
+    Type a link such as AB, or hint, undo, review or quit.
 
        A  B  C
     A     .  .
@@ -124,7 +124,7 @@ test "a person can ask for a hint, make mistakes and finish a game" with scenari
     C  .  .
 
     Red's move: Try AB. With perfect play, Blue wins.
-    Red's move: Type a link such as AB, or hint, review or quit.
+    Red's move: Type a link such as AB, or hint, undo, review or quit.
     Red's move: You can't color AD: that link isn't on this board.
     Red's move: Blue colors AC.
 
@@ -528,5 +528,15 @@ test "in a game, review prints what the command would, and asks again" with scen
     reviewed = run_command("review -d 5 AB CD AC").stdout
     expect run_command("play -d 5 -c neither AB CD", input: "AC\nReview\nquit\n").stdout
       .ends_with("\nBlue's move: {reviewed}Blue's move: The game wasn't finished.\n")
+  })
+}
+
+test "after an undo, the game goes on as it would from the moves that stand" with scenarios {
+  with_tool(() => {
+    output =
+      run_command("play -d 5 -c neither AB CD", input: "AC\nundo 4\nUNDO 2\nhint\nCD\n").stdout
+    expect output.contains("Blue's move: There's no such move to take back.\nBlue's move: Took")
+    expect output.cut_text("Took back CD AC.\n").1
+      == run_command("play -d 5 -c neither AB", input: "hint\nCD\n").stdout.cut_text("quit.\n").1
   })
 }

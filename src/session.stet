@@ -2,7 +2,7 @@
 import io
 import ./display { Style }
 import ./game { Game }
-import ./links
+import ./links { Link }
 import ./position { Player }
 import ./report
 import ./solver { Solver }
@@ -17,7 +17,7 @@ table is_computer(computer: Computer, player: Player) -> Bool {
   _     | _     => false
 }
 
-const instructions = "Type a link such as AB, or hint, review or quit."
+const instructions = "Type a link such as AB, or hint, undo, review or quit."
 
 pub fn play(take game: Game, computer: Computer, style: Style) {
   var solver = Solver.new(game.rules, :whole_game), input = io.stdin()
@@ -39,17 +39,23 @@ pub fn play(take game: Game, computer: Computer, style: Style) {
       say("{mover.title} colors {links.name(link)}.")
     } else {
       say("\n{display.board(game, style)}")
-      if take_turn(edit game, edit solver, edit input, style) is :left {
+      if take_turn(edit game, edit solver, edit input, computer, style) is :left {
         return say("The game wasn't finished.")
       }
     }
   }
 }
 
-type Turn = moved | left
+type Turn = moved | took_back | left
 
-// Asks until the person makes a move that's allowed, quits or ends the input.
-fn take_turn(edit game: Game, edit solver: Solver, edit input: io.Reader, style: Style) -> Turn {
+// Asks until the person makes a move that's allowed, takes some back, quits or ends the input.
+fn take_turn(
+  edit game: Game,
+  edit solver: Solver,
+  edit input: io.Reader,
+  computer: Computer,
+  style: Style,
+) -> Turn {
   loop {
     io.write_stdout("{game.position.mover().title}'s move: ")
     line = input.read_line() else {
@@ -59,7 +65,17 @@ fn take_turn(edit game: Game, edit solver: Solver, edit input: io.Reader, style:
 
     word = line.trim()
     if word.equals_no_case_ascii("quit") { return :left }
-    if word.equals_no_case_ascii("hint") {
+    (first_word, rest) = word.cut(' ')
+    if first_word.equals_no_case_ascii("undo") {
+      if undo(edit game, computer, rest) is some(taken) {
+        // Layers that were chosen for a later position would make an earlier one slow to search.
+        solver = Solver.new(game.rules, :whole_game)
+        say("Took back {taken.map(link => links.name(link)).join(" ")}.")
+        return :took_back
+      }
+
+      say("There's no such move to take back.")
+    } else if word.equals_no_case_ascii("hint") {
       best = links.name(solver.best_move(game))
       say("Try {best}. With perfect play, {display.verdict(solver.verdict(game))}.")
     } else if word.equals_no_case_ascii("review") {
@@ -75,6 +91,24 @@ fn take_turn(edit game: Game, edit solver: Solver, edit input: io.Reader, style:
       say(instructions)
     }
   }
+}
+
+// `digits` is what followed the word and a space. Returns the moves that it took back, if any.
+fn undo(edit game: Game, computer: Computer, digits: [u8]?) -> List<Link>? {
+  number = match digits {
+    some(typed) => try typed.parse_digits(10)
+    none => latest_by_a_person(game, computer)
+  }
+
+  game.take_back(number)
+}
+
+// Returns that move's number, which is below 1 if there hasn't been one.
+fn latest_by_a_person(game: Game, computer: Computer) -> Int {
+  require computer is not :both
+
+  last_mover = game.position.mover().other()
+  if is_computer(computer, last_mover) { game.moves.size - 1 } else { game.moves.size }
 }
 
 fn say(line: Str) { io.write_stdout("{line}\n") }
