@@ -23,9 +23,10 @@ type Dots = Int where 2 <= it <= max_dots, "has to be from 2 to 8"
 type Command =
   // say who wins, from the start or after some moves such as AB CD
   | solve(moves: List<Text>, Solve)
-  | play(moves: List<Text>, Play)  // play a game, from the start or after some moves
-  | review(moves: List<Text>)      // go over a game's moves, and show where a player slipped
-  | figures                        // list the figures that have names
+  // play a game, from the start or after some moves, and type hint, undo, undo N, review or quit
+  | play(moves: List<Text>, Play)
+  | review(moves: List<Text>)  // go over a game's moves, and show where a player slipped
+  | figures                    // list the figures that have names
 
 data Solve {
   every_move: Bool,  // say which moves win, which draw and which lose

@@ -11,6 +11,15 @@ fn line_starting(output: Str, start: Str) -> Text {
   output.lines().first_where(line => line.starts_with(start)) else panic("no such line")
 }
 
+const last_question = "Undo, review or quit: "
+
+// Returns what came before the game's last question. Any input that was left may only repeat it.
+fn until_last_question(output: Str) -> Text {
+  (game, some(rest)) = output.cut_text(last_question) else panic("it didn't ask: {output}")
+  expect rest.replace(last_question, "") == "\n"
+  game
+}
+
 test "it reports the winner" with scenarios {
   with_tool(() => {
     expect run_command("solve").stdout.contains("Red to move. With perfect play, Blue wins.\n")
@@ -141,6 +150,7 @@ test "a person can ask for a hint, make mistakes and finish a game" with scenari
     C  b [r]
 
     Red completed the figure AB BC and loses. Blue wins.
+    Undo, review or quit:\u{20}
 
     """
   with_tool(() => {
@@ -161,9 +171,9 @@ test "the computer plays the colors that it's given" with scenarios {
   with_tool(() => {
     expect run_command("play -d 5 -c both").stdout.ends_with("It's a draw.\n")
     expect run_command("play -d 2 -f AB -c red").stdout
-      .ends_with("Red completed the figure AB and loses. Blue wins.\n")
+      .ends_with("Red completed the figure AB and loses. Blue wins.\n{last_question}\n")
     expect run_command("play -d 3 -c neither AB", input: "AC\nBC\n").stdout
-      .ends_with("It's a draw.\n")
+      .ends_with("It's a draw.\n{last_question}\n")
   })
 }
 
@@ -173,7 +183,7 @@ test "the computer wins at Sim, and shows a triangle that the person colored" (s
   var rng = random.new(seed), typed = links.list(links.among(6)).map(link => links.name(link))
   rng.shuffle(edit typed)
   with_tool(() => {
-    output = run_command("play", input: typed.join("\n")).stdout
+    output = until_last_question(run_command("play", input: typed.join("\n")).stdout)
     last_line = output.lines().last() else panic("nothing was printed")
     ["Red", "completed", "the", "triangle", a, b, c, "and", "loses.", "Blue", "wins."] =
       last_line.words().list() else panic("{last_line}")
@@ -274,7 +284,8 @@ fn expect_true_game(rules: Rules, computer: Computer, edit rng: random.Rng) -> G
   rng.shuffle(edit tries)
   options = "-d {rules.dots} -f '{links.names(rules.figure.shape)}'"
   input = tries.map(link => "hint\n{links.name(link)}\n").join("")
-  output = run_command("play -c {computer} {options}", input: input).stdout
+  printed = run_command("play -c {computer} {options}", input: input).stdout
+  output = if computer is :both { printed } else { until_last_question(printed) }
   expect output.lines()[1] == in_words(plain.verdict(game.position))
 
   for line in output.lines() {
@@ -538,5 +549,230 @@ test "after an undo, the game goes on as it would from the moves that stand" wit
     expect output.contains("Blue's move: There's no such move to take back.\nBlue's move: Took")
     expect output.cut_text("Took back CD AC.\n").1
       == run_command("play -d 5 -c neither AB", input: "hint\nCD\n").stdout.cut_text("quit.\n").1
+  })
+}
+
+test "two people can review a finished game, and take it all back" with scenarios {
+  input = "undo 4\nundo x\nBD\nBC\nhint\nAD\nREVIEW\nundo\nUndo 1\nundo\n"
+  expected = """
+    Avoid the triangle (AB AC BC) on 4 dots.
+    With perfect play, it's a draw.
+    Type a link such as AB, or hint, undo, review or quit.
+
+       A  B  C  D
+    A     r  r  .
+    B  r     .  .
+    C  r  .     b
+    D  .  .  b
+
+    Blue's move: There's no such move to take back.
+    Blue's move: There's no such move to take back.
+    Blue's move:\u{20}
+       A  B  C  D
+    A     r  r  .
+    B  r     .  b
+    C  r  .     b
+    D  .  b  b
+
+    Red's move:\u{20}
+       A  B  C  D
+    A    [r][r] .
+    B [r]   [r] b
+    C [r][r]    b
+    D  .  b  b
+
+    Red completed the triangle AB AC BC and loses. Blue wins.
+    Undo, review or quit: Undo, review or quit: Undo, review or quit: Avoid the triangle (AB AC BC) on 4 dots.
+    With perfect play, it's a draw.
+    1. Red AB: it's a draw.
+    2. Blue CD: it's a draw.
+    3. Red AC: it's a draw.
+    4. Blue BD: Red wins. A slip: AD would have drawn.
+    5. Red BC: Blue wins. A slip: AD would have won.
+
+       A  B  C  D
+    A    [r][r] .
+    B [r]   [r] b
+    C [r][r]    b
+    D  .  b  b
+
+    Red completed the triangle AB AC BC and loses. Blue wins.
+    Slips: Red 1, Blue 1. The last was move 5.
+    Undo, review or quit: Took back BC.
+
+       A  B  C  D
+    A     r  r  .
+    B  r     .  b
+    C  r  .     b
+    D  .  b  b
+
+    Red's move: Took back AB CD AC BD.
+
+       A  B  C  D
+    A     .  .  .
+    B  .     .  .
+    C  .  .     .
+    D  .  .  .
+
+    Red's move: There's no such move to take back.
+    Red's move:\u{20}
+    The game wasn't finished.
+
+    """
+  with_tool(() => {
+    expect run_command("play -d 4 -c neither AB CD AC", input: input)
+      == CommandResult { stdout: expected }
+  })
+}
+
+test "undo takes back the computer's reply, and on its turn it moves again" with scenarios {
+  input = "AC\nundo\nundo 10\nAC\nAD\nquit\n"
+  expected = """
+    Avoid the triangle (AB AC BC) on 6 dots.
+    With perfect play, Red wins.
+    Type a link such as AB, or hint, undo, review or quit.
+
+       A  B  C  D  E  F
+    A     b  .  .  r  b
+    B  b     .  r  b  r
+    C  .  .     r  b  b
+    D  .  r  r     .  .
+    E  r  b  b  .     r
+    F  b  r  b  .  r
+
+    Red's move: Blue colors DE.
+
+       A  B  C  D  E  F
+    A     b  r  .  r  b
+    B  b     .  r  b  r
+    C  r  .     r  b  b
+    D  .  r  r     b  .
+    E  r  b  b  b     r
+    F  b  r  b  .  r
+
+    Red's move: Took back AC DE.
+
+       A  B  C  D  E  F
+    A     b  .  .  r  b
+    B  b     .  r  b  r
+    C  .  .     r  b  b
+    D  .  r  r     .  .
+    E  r  b  b  .     r
+    F  b  r  b  .  r
+
+    Red's move: Took back CF.
+    Blue colors DE.
+
+       A  B  C  D  E  F
+    A     b  .  .  r  b
+    B  b     .  r  b  r
+    C  .  .     r  b  .
+    D  .  r  r     b  .
+    E  r  b  b  b     r
+    F  b  r  .  .  r
+
+    Red's move: Blue colors CF.
+
+       A  B  C  D  E  F
+    A     b  r  .  r  b
+    B  b     .  r  b  r
+    C  r  .     r  b  b
+    D  .  r  r     b  .
+    E  r  b  b  b     r
+    F  b  r  b  .  r
+
+    Red's move:\u{20}
+       A  B  C  D  E  F
+    A     b [r][r] r  b
+    B  b     .  r  b  r
+    C [r] .    [r] b  b
+    D [r] r [r]    b  .
+    E  r  b  b  b     r
+    F  b  r  b  .  r
+
+    Red completed the triangle AC AD CD and loses. Blue wins.
+    Undo, review or quit:\u{20}
+    """
+  with_tool(() => {
+    expect run_command("play EF AF AE BE BF AB CD CE BD CF", input: input)
+      == CommandResult { stdout: expected }
+  })
+}
+
+test "undo alone doesn't take back a game that only the computer has moved in" with scenarios {
+  input = "undo\nhelp\nAC\nundo\nBC\n"
+  expected = """
+    Avoid the figure (AB BC) on 3 dots.
+    With perfect play, Blue wins.
+    Type a link such as AB, or hint, undo, review or quit.
+
+       A  B  C
+    A     r  .
+    B  r     .
+    C  .  .
+
+    Blue's move: There's no such move to take back.
+    Blue's move: Type a link such as AB, or hint, undo, review or quit.
+    Blue's move: Red colors BC.
+
+       A  B  C
+    A    [r] b
+    B [r]   [r]
+    C  b [r]
+
+    Red completed the figure AB BC and loses. Blue wins.
+    Undo, review or quit: Took back AC BC.
+
+       A  B  C
+    A     r  .
+    B  r     .
+    C  .  .
+
+    Blue's move: Red colors AC.
+
+       A  B  C
+    A    [r][r]
+    B [r]    b
+    C [r] b
+
+    Red completed the figure AB AC and loses. Blue wins.
+    Undo, review or quit:\u{20}
+
+    """
+  with_tool(() => {
+    expect run_command("play -d 3 -f AB,BC -c red AB", input: input)
+      == CommandResult { stdout: expected }
+  })
+}
+
+test "a game that its starting moves end can be reopened, unless the computer plays both colors"
+    with scenarios {
+  ended = """
+    Avoid the figure (AB) on 2 dots.
+
+       A  B
+    A    [r]
+    B [r]
+
+    Red completed the figure AB and loses. Blue wins.
+
+    """
+  reopened = """
+    Undo, review or quit: There's no such move to take back.
+    Undo, review or quit: Undo, review or quit: Took back AB.
+
+       A  B
+    A     .
+    B  .
+
+    Red's move: The game wasn't finished.
+
+    """
+  input = "undo 2\nundo1\nundo \nQUIT\n"
+  with_tool(() => {
+    expect run_command("play -d 2 -f AB AB", input: input)
+      == CommandResult { stdout: ended + reopened }
+    expect run_command("play -d 2 -f AB -c both AB", input: input)
+      == CommandResult { stdout: ended }
   })
 }

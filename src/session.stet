@@ -28,20 +28,20 @@ pub fn play(take game: Game, computer: Computer, style: Style) {
   }
 
   loop {
-    if game.ending is some(ending) {
-      return say("\n{display.board(game, style)}\n{display.announcement(game.rules, ending)}")
-    }
-
     mover = game.position.mover()
-    if is_computer(computer, mover) {
+    if game.ending is none and is_computer(computer, mover) {
       link = solver.best_move(game)
       game.play(link) catch refusal { panic("the computer's move was refused: {refusal.reason}") }
       say("{mover.title} colors {links.name(link)}.")
-    } else {
-      say("\n{display.board(game, style)}")
-      if take_turn(edit game, edit solver, edit input, computer, style) is :left {
-        return say("The game wasn't finished.")
-      }
+      continue
+    }
+
+    say("\n{display.board(game, style)}")
+    if game.ending is some(ending) { say(display.announcement(game.rules, ending)) }
+    if computer is :both { return }
+    if ask(edit game, edit solver, edit input, computer, style) is :left {
+      if game.ending is none { say("The game wasn't finished.") }
+      return
     }
   }
 }
@@ -49,7 +49,7 @@ pub fn play(take game: Game, computer: Computer, style: Style) {
 type Turn = moved | took_back | left
 
 // Asks until the person makes a move that's allowed, takes some back, quits or ends the input.
-fn take_turn(
+fn ask(
   edit game: Game,
   edit solver: Solver,
   edit input: io.Reader,
@@ -57,7 +57,7 @@ fn take_turn(
   style: Style,
 ) -> Turn {
   loop {
-    io.write_stdout("{game.position.mover().title}'s move: ")
+    io.write_stdout(question(game))
     line = input.read_line() else {
       say("")
       return :left
@@ -75,11 +75,13 @@ fn take_turn(
       }
 
       say("There's no such move to take back.")
+    } else if word.equals_no_case_ascii("review") {
+      io.write_stdout(report.review_of(game, style))
+    } else if game.ending is not none {
+      continue
     } else if word.equals_no_case_ascii("hint") {
       best = links.name(solver.best_move(game))
       say("Try {best}. With perfect play, {display.verdict(solver.verdict(game))}.")
-    } else if word.equals_no_case_ascii("review") {
-      io.write_stdout(report.review_of(game, style))
     } else if links.parse(word) is some(link) {
       game.play(link) catch refusal {
         say("You can't color {links.name(link)}: {refusal.reason}.")
@@ -90,6 +92,14 @@ fn take_turn(
     } else {
       say(instructions)
     }
+  }
+}
+
+fn question(game: Game) -> Text {
+  if game.ending is none {
+    "{game.position.mover().title}'s move: "
+  } else {
+    "Undo, review or quit: "
   }
 }
 
