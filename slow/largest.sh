@@ -1,5 +1,5 @@
 #!/bin/sh
-# Plays out the hardest games on eight dots.
+# Plays out and reviews the hardest games on eight dots.
 # Usage: sh slow/largest.sh tmp/main
 set -eu
 
@@ -21,3 +21,17 @@ done
 for figure in tetrahedron AB,BC,CD,DE,EF,FG,GH; do
   expect_game "$figure" "it's a draw" "It's a draw"
 done
+
+# These were the slowest of 1,600 random games to review. Each has to take under two seconds.
+expect_quick_review() {
+  figure=$1
+  shift
+  output=$(timeout 2 "$program" --dots 8 --figure "$figure" review "$@") \
+    || { echo "$figure: the review failed, or was too slow"; exit 1; }
+  echo "$figure: $(echo "$output" | tail -n 1)"
+}
+
+expect_quick_review DH,DG,AD,BH,AE,GH,CE \
+  AC DG AB BF AD GH CH FH BC CD CE BG FG DE BD AG AH AF EH EF AE CF BH EG
+expect_quick_review EG,CE,BC,AB,CG,AG,DG,EF,FH \
+  DH AB BD CD FG GH EH EF DF CF BE AD BG CH CE FH AF BF AH CG DG AC EG

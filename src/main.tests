@@ -776,3 +776,104 @@ test "a game that its starting moves end can be reopened, unless the computer pl
       == CommandResult { stdout: ended }
   })
 }
+
+// Checks that the output goes on with this text, and moves past it.
+fn expect_next(edit rest: Text, expected: Str) {
+  expect rest.first_bytes(expected.size) == expected
+  rest = Text(rest[expected.size..])
+}
+
+fn spelled(moves: [links.Link]) -> Text { moves.map(link => links.name(link)).join(" ") }
+
+fn question_in(game: Game) -> Text {
+  if game.ending is none { "{game.position.mover().title}'s move: " } else { last_question }
+}
+
+// Reads any move of the computer's, which has to keep a plain search's verdict, and then the grid.
+fn expect_next_turn(
+  edit rest: Text,
+  edit moves: List<links.Link>,
+  rules: Rules,
+  computer: Computer,
+) {
+  var game = replay(rules, moves), plain = Minimax { rules }
+  if game.ending is none and game.position.mover().name == computer.name {
+    expect_next(edit rest, "{game.position.mover().title} colors ")
+    link = link_named(rest[..2])
+    expect_next(edit rest, "{links.name(link)}.\n")
+    expect plain.verdict(game.position.after(link)) == plain.verdict(game.position)
+    game.play(link)
+    moves.push(link)
+  }
+
+  expect_next(edit rest, "\n{display.board(game, :plain)}\n")
+  if game.ending is some(ending) {
+    expect_next(edit rest, "{display.announcement(rules, ending)}\n")
+  }
+}
+
+// The model is just the list of moves that stand.
+test "a game with undos and reviews follows the moves that stand" (size: u8, side: u8, seed: u64)
+    with scenarios {
+  var rng = random.new(seed), typed = List<Text>()
+  rules = rules_for(3 + size % 3, links.names(random_rules(3 + size % 3, edit rng).figure.shape))
+  computer = [Computer.red, :blue, :neither][side % 3]
+  var moves = copy samples.random_game(rules, edit rng).moves
+  for _ in 0..30 {
+    link = links.name(rng.below(links.among(rules.dots).count_ones()))
+    typed.push([link, link, link, "undo", "undo {rng.below(12)}", "review"][rng.below(6)])
+  }
+
+  options = "-d {rules.dots} -f '{links.names(rules.figure.shape)}'"
+  with_tool(() => {
+    output = run_command("play -c {computer} {options} {spelled(moves)}", input: typed.join("\n"))
+    introduction = if replay(rules, moves).ending is none { "or quit.\n" } else { "dots.\n" }
+    var rest = Text(output.stdout.cut_text(introduction).1 else panic("{output.stdout}"))
+    expect_next_turn(edit rest, edit moves, rules, computer)
+    for line in typed {
+      game = replay(rules, moves)
+      expect_next(edit rest, question_in(game))
+      if line == "review" {
+        expect_next(edit rest, run_command("review {options} {spelled(moves)}").stdout)
+      } else if line.starts_with("undo") {
+        numbers = List.filled_by(moves.size, index => index + 1)
+        chosen = numbers.last_where(number => {
+          color = if number % 2 == 1 { "red" } else { "blue" }
+          line == "undo {number}" or (line == "undo" and color != computer.name)
+        })
+
+        if chosen is some(number) {
+          expect_next(edit rest, "Took back {spelled(moves.split_off(number - 1))}.\n")
+          expect_next_turn(edit rest, edit moves, rules, computer)
+        } else {
+          expect_next(edit rest, "There's no such move to take back.\n")
+        }
+      } else if game.ending is none and moves.has(link_named(line)) {
+        expect_next(edit rest, "You can't color {line}: that link is already colored.\n")
+      } else if game.ending is none {
+        moves.push(link_named(line))
+        expect_next_turn(edit rest, edit moves, rules, computer)
+      }
+    }
+
+    last = replay(rules, moves)
+    expect_next(edit rest, "{question_in(last)}\n")
+    expect rest == if last.ending is none { "The game wasn't finished.\n" } else { "" }
+    expect output.exit_code == 0
+  })
+}
+
+// On six dots, the computer often has several equally good moves.
+test "reviews and refused undos don't even change the computer's choices" (seed: u64)
+    with scenarios {
+  var rng = random.new(seed), typed = links.list(links.among(6)).map(link => links.name(link))
+  rng.shuffle(edit typed)
+  with_tool(() => {
+    replies = ["\n", "\nreview\nundo 16\n"].map(between => {
+      output = run_command("play", input: typed.join(between)).stdout
+      output.lines().filter_map(line => line.cut_text(" colors ").1).join(" ")
+    })
+
+    expect not replies[0].is_empty() and replies[0] == replies[1]
+  })
+}

@@ -18,5 +18,6 @@ expect_same() {
 expect_same solve --every-move AB CD AC
 expect_same --dots 7 --figure diamond play --computer both
 expect_same --dots 8 --figure hexagon solve --every-move AB CD AC BE
+expect_same --dots 8 --figure square review AC EG AF AG BE DH FH CF DG EF FG EH CD BD
 expect_same --dots 8 --figure tetrahedron play --computer both
 expect_same --dots 8 --figure AB,AC,AD,EF,GH play --computer both

@@ -46,6 +46,17 @@ expect_text "Every link is colored, and nobody completed the figure. It's a draw
 printf 'AB\nAC\nAD\nBC\n' | "$PROGRAM" play --computer neither BD CD > out
 expect_text 'Red completed the triangle AB AD BD and loses. Blue wins.'
 
+# A review of a full board, for a figure that has as many places as any can.
+full_game='EG CF AC AB FG FH CE BF CH BH BC DF AG CD DH EH DG EF DE AF AD BE GH AH BD AE CG BG'
+"$PROGRAM" --dots 8 --figure CE,AD,CD,EH,BG,CF,AG review $full_game > out
+expect_text '28. Blue BG: '
+[ "$(grep -c ' A slip: ' out)" -eq 11 ]
+
+# The layers that suit a late position would take far too long to answer for the empty board.
+printf 'undo 1\nhint\n' \
+  | "$PROGRAM" --dots 8 --figure tetrahedron play AB CD EF GH AC BD EG FH AE BF CG DH > out
+expect_text "Red's move: Try GH. With perfect play, it's a draw."
+
 status=0
 "$PROGRAM" solve AB AB 2> out || status=$?
 [ "$status" -eq 2 ]
