@@ -41,3 +41,10 @@ pub inline fn Position.after(self, link: Link) -> Position {
     Position { red: @red, blue: @blue | links.only(link) }
   }
 }
+
+// The position that these moves lead to from the empty board, ignoring any repeats.
+pub spec fn after_moves(moves: [Link]) -> Position {
+  last = moves.last() else return Position {}
+  before = after_moves(moves[..moves.size - 1])
+  if links.has(before.colored(), last) { before } else { before.after(last) }
+}

@@ -12,7 +12,8 @@ pub data Review { start: Verdict, moves: List<Judged> }
 pub data Judged { mover: Player, link: Link, verdict: Verdict, remark: Remark? }
 
 pub type Remark =
-  | slip(given_up: Verdict, better: Links)  // Each of the better moves would have kept that verdict.
+  // Each of the better moves would have kept that verdict.
+  | slip(given_up: Verdict, better: Links)
   | still_safe(Links)  // The player was lost, but didn't have to complete the figure yet.
 
 pub fn Judged.is_slip(self) -> Bool { @remark is some(:slip(_, _)) }

@@ -103,8 +103,31 @@ fn question(game: Game) -> Text {
   }
 }
 
+// Who makes the move that comes after this many others.
+spec fn maker(earlier_moves: Int) -> Player {
+  if earlier_moves % 2 == 0 { :red } else { :blue }
+}
+
 // `digits` is what followed the word and a space. Returns the moves that it took back, if any.
 fn undo(edit game: Game, computer: Computer, digits: [u8]?) -> List<Link>? {
+  claim if result is none { identical(game, old game) }
+  claim if result is some(taken) {
+    not taken.is_empty() and game.moves + taken == old game.moves
+  }
+
+  claim identical(game.rules, old game.rules)
+
+  // By itself, it takes back exactly one move that's a person's, and nothing before that.
+  claim if digits is none and result is some(taken) {
+    every at in 0..taken.size {
+      is_computer(computer, maker(game.moves.size + at)) == (at > 0)
+    }
+  }
+
+  claim if digits is none and result is none {
+    every at in 0..game.moves.size { is_computer(computer, maker(at)) }
+  }
+
   number = match digits {
     some(typed) => try typed.parse_digits(10)
     none => latest_by_a_person(game, computer)
