@@ -1,9 +1,13 @@
 // Goes over a game's moves, to find where a player gave something up.
-import ./game { Game }
-import ./links { Link, Links }
+part proofs/review
+
+import ./game { Game, Rules }
+import ./links { Link, Links, max_links }
 import ./outlook { Outlook }
-import ./position { Player }
-import ./solver { Solver, Verdict }
+import ./perfect { can_force, waiters }
+import ./position { Player, Position, after_moves }
+import ./solver { Solver, Verdict, free_count, is_safe_move, keeps, true_verdict }
+import ./verdicts { Goal }
 
 // `start` is the empty board's verdict.
 pub data Review { start: Verdict, moves: List<Judged> }
@@ -18,11 +22,70 @@ pub type Remark =
 
 pub fn Judged.is_slip(self) -> Bool { @remark is some(:slip(_, _)) }
 
+// The result of perfect play, from a position in which the last move may have lost.
+pub spec fn verdict_at(rules: Rules, position: Position) -> Verdict {
+  mover = position.mover()
+  if rules.has_figure(waiters(position)) { return :win_for(mover) }
+  if not can_force(rules, position, :at_least_a_draw) { return :win_for(mover.other()) }
+  if can_force(rules, position, :win) { :win_for(mover) } else { :draw }
+}
+
+// The player could force a win or a draw, and after this move they can't.
+pub spec fn gives_up(rules: Rules, position: Position, link: Link) -> Bool {
+  any goal: Goal {
+    can_force(rules, position, goal) and not keeps(rules, position, link, goal)
+  }
+}
+
+pub spec fn leads_to(rules: Rules, position: Position, link: Link, verdict: Verdict) -> Bool {
+  links.has(rules.free_links(position), link) and verdict_at(rules, position.after(link)) == verdict
+}
+
+// All that's said about a move from that position is true.
+pub spec fn Judged.is_true(self, rules: Rules, position: Position) -> Bool {
+  opaque
+
+  @mover == position.mover()
+    and leads_to(rules, position, @link, @verdict)
+    and @is_slip() == gives_up(rules, position, @link)
+    and match @remark {
+      some(:slip(given_up, better)) => given_up == verdict_at(rules, position)
+        and every link in 0..max_links {
+          links.has(better, link) == leads_to(rules, position, link, given_up)
+        }
+      some(:still_safe(safe)) => safe != 0
+        and not is_safe_move(rules, position, @link)
+        and every link in 0..max_links {
+          links.has(safe, link) == is_safe_move(rules, position, link)
+        }
+      none => is_safe_move(rules, position, @link)
+        or every link in 0..max_links { not is_safe_move(rules, position, link) }
+    }
+}
+
 // The solver should be new. It's asked about the moves in order, which is what it's quick at.
 pub fn Review.of(game: Game, edit solver: Solver) -> Review {
+  claim result.moves.size == game.moves.size
+  claim every at, move in result.moves { move.link == game.moves[at] }
+  claim if solver.has_true_layers() {
+    result.start == verdict_at(game.rules, Position {})
+      and every at, move in result.moves { move.is_true(game.rules, after_moves(game.moves[..at])) }
+  }
+
+  claim solver.continues(old solver, game.rules.dots <= 6)
+
   var replayed = Game.new(game.rules), moves = List<Judged>()
   start = solver.verdict(replayed)
-  for link in game.moves {
+  proof same_verdict(replayed)
+  for _done, link in game.moves {
+    invariant identical(replayed.rules, game.rules) and replayed.moves == game.moves[.._done]
+    invariant moves.size == _done and every at, move in moves { move.link == game.moves[at] }
+    invariant solver.continues(old solver, game.rules.dots <= 6)
+    invariant if solver.has_true_layers() {
+      start == verdict_at(game.rules, Position {})
+        and every at, move in moves { move.is_true(game.rules, after_moves(game.moves[..at])) }
+    }
+
     moves.push(judge(replayed, link, edit solver))
     replayed = replayed.after(link)
   }
@@ -31,9 +94,16 @@ pub fn Review.of(game: Game, edit solver: Solver) -> Review {
 }
 
 fn judge(game: Game, link: Link, edit solver: Solver) -> Judged {
+  claim result.link == link
+  claim if solver.has_true_layers() { result.is_true(game.rules, game.position) }
+  claim solver.continues(old solver, game.rules.dots <= 6)
+
   (mover, next) = (game.position.mover(), game.after(link))
   before = solver.verdict(game)
   verdict = solver.verdict(next)
+  proof same_verdict(game)
+  proof same_verdict(next)
+  proof worse_means_given_up(game, link, next)
   remark: Remark? = if worth(verdict, mover) < worth(before, mover) {
     :slip(before, moves_giving(game, before, edit solver))
   } else if next.ending is some(:loss(_, _)) {
@@ -54,12 +124,40 @@ fn worth(verdict: Verdict, player: Player) -> Int {
 }
 
 fn moves_giving(game: Game, wanted: Verdict, edit solver: Solver) -> Links {
+  claim if solver.has_true_layers() {
+    every link in 0..max_links {
+      links.has(result, link) == leads_to(game.rules, game.position, link, wanted)
+    }
+  }
+
+  claim solver.continues(old solver, game.rules.dots <= 6)
+
   var found: Links = 0
   links.for_each(game.rules.free_links(game.position), link => {
-    if solver.verdict(game.after(link)) == wanted { found |= links.only(link) }
+    invariant solver.continues(old solver, game.rules.dots <= 6)
+    invariant if solver.has_true_layers() {
+      every done in 0..max_links {
+        links.has(found, done)
+          == (done < link and leads_to(game.rules, game.position, done, wanted))
+      }
+    }
+
+    next = game.after(link)
+    proof same_verdict(next)
+    proof links.changes_one(found, link)
+    if solver.verdict(next) == wanted { found |= links.only(link) }
   })
 
   found
 }
 
-fn safe_moves(game: Game) -> Links { Outlook.of(game.rules, game.position).mover.safe }
+fn safe_moves(game: Game) -> Links {
+  require game.ending is none
+  claim every link in 0..max_links {
+    links.has(result, link) == is_safe_move(game.rules, game.position, link)
+  }
+
+  outlook = Outlook.of(game.rules, game.position)
+  proof solver.lists_safe_moves(game.rules, outlook)
+  outlook.mover.safe
+}

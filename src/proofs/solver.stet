@@ -1,7 +1,7 @@
 // What the search knows as it goes through a position's moves.
 part of solver
 
-proof fn lists_safe_moves(rules: Rules, view: Outlook) {
+pub proof fn lists_safe_moves(rules: Rules, view: Outlook) {
   require view.is_right(rules)
 
   spec position = view.position

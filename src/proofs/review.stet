@@ -1,0 +1,29 @@
+// Why comparing the solver's verdicts finds just the moves that give something up.
+part of review
+
+proof fn same_verdict(game: Game) {
+  claim true_verdict(game) == verdict_at(game.rules, game.position)
+  claim if game.rules.dots <= 6 { free_count(game.rules, game.position) <= 15 }
+}
+
+proof fn worse_means_given_up(game: Game, link: Link, next: Game) {
+  spec rules = game.rules
+  spec position = game.position
+
+  require game.ending is none, links.has(rules.free_links(position), link)
+  require identical(next.rules, rules), next.position == position.after(link)
+
+  claim (worth(verdict_at(rules, next.position), position.mover())
+      < worth(verdict_at(rules, position), position.mover()))
+    == gives_up(rules, position, link)
+  claim (next.ending is some(:loss(_, _))) == not is_safe_move(rules, position, link)
+
+  perfect.turn_passes(rules, position, link)
+  if can_force(rules, position, :win) {
+    perfect.win_is_at_least_a_draw(rules, perfect.movers(position), waiters(position))
+  }
+
+  if can_force(rules, next.position, :win) {
+    perfect.win_is_at_least_a_draw(rules, perfect.movers(next.position), waiters(next.position))
+  }
+}
