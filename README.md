@@ -2,7 +2,7 @@
 
 Red and Blue take turns coloring links among 2 to 8 dots, which are named A, B, C and so on. Red
 starts, and the first to complete the forbidden figure in their own color loses. `avoid` says who
-wins with perfect play, and plays perfectly against you.
+wins with perfect play, plays perfectly against you, and shows where a game went wrong.
 
 ## Running it
 
@@ -12,8 +12,9 @@ wins with perfect play, and plays perfectly against you.
     tmp/avoid solve --dots 8 --figure square    # choose the dots and the figure
     tmp/avoid solve --figure AB,BC,CA,CD        # or draw your own figure, by its links
     tmp/avoid figures                           # list the figures that have names
-    tmp/avoid play                              # you're Red: type a link such as AB, hint or quit
+    tmp/avoid play                              # you're Red: type a link such as AB
     tmp/avoid play --computer red               # or blue, both or neither
+    tmp/avoid review AB CD AC AD BC             # go over a game, move by move
 
 `solve` and `play` can both start after some moves:
 
@@ -37,6 +38,37 @@ wins with perfect play, and plays perfectly against you.
 
 When someone loses, the completed figure's links are named, and put in brackets in the grid.
 
+`review` gives the verdict after each move. A slip is a move that turns its player's win into a draw
+or a loss, or their draw into a loss, and it's shown with every move that would have kept the result:
+
+    $ tmp/avoid review --dots 4 AB CD AC BD BC
+    Avoid the triangle (AB AC BC) on 4 dots.
+    With perfect play, it's a draw.
+    1. Red AB: it's a draw.
+    2. Blue CD: it's a draw.
+    3. Red AC: it's a draw.
+    4. Blue BD: Red wins. A slip: AD would have drawn.
+    5. Red BC: Blue wins. A slip: AD would have won.
+
+       A  B  C  D
+    A    [r][r] .
+    B [r]   [r] b
+    C [r][r]    b
+    D  .  b  b
+
+    Red completed the triangle AB AC BC and loses. Blue wins.
+    Slips: Red 1, Blue 1. The last was move 5.
+
+In `play`, you can type these in place of a link. All but `hint` still work when the game has ended.
+
+| Type | To |
+|-|-|
+| `hint` | See a best move, and the verdict |
+| `review` | See the review of the moves that stand |
+| `undo` | Take back a person's latest move, and any computer's move after it |
+| `undo N` | Take back move N, as the review numbers it, and all later ones |
+| `quit` | Stop |
+
 ## How it works
 A position is two edge masks. Its key is those masks under a canonical labeling, which
 src/labeling.stet finds by refining the dots into classes and breaking ties, in about 90 ns.
@@ -59,6 +91,7 @@ backward from the full board, on all cores, and then searches only the few moves
 | solving the other named figures, except the tetrahedron | 10 to 20 ms | up to 17 MB |
 | solving a drawn game, such as the tetrahedron or AB,BC,CA,CD,DE,EF,FG,BH | 35 to 45 ms | up to 19 MB |
 | a whole game of the hexagon or the tetrahedron | 25 to 40 ms | up to 36 MB |
+| reviewing a whole game, over 1,600 random games and figures | 65 ms typically, 270 ms at most | up to 38 MB |
 
 It takes about 2.5 times as long on one core, and likewise with only AVX2. Use `stet build`, since a
 development build has no vector code and is far slower.
@@ -81,21 +114,27 @@ return, so they don't rule out a crash or a hang.
   those. The list that a set's names are printed from has just that set's links.
 - The computer chooses a free link, and completes the figure only if every free link would.
 - When the counting shortcut gives an answer, it's the true one.
-- If a run starts with at most 15 free links, as every game on up to six dots does, the solver's
-  verdicts are those of perfect play, and the move that it chooses never gives up a win or a draw.
+- Taking back move N succeeds exactly when there is one, and leaves the very game that the earlier
+  moves make. `undo` alone goes back to just before a person's latest move, and is refused only if
+  there's none. A refused undo changes nothing, and a review can only read the game.
+- If the solver is only asked about positions with at most 15 free links, as in every game on up to
+  six dots, its verdicts are those of perfect play, and the move that it chooses never gives up a
+  win or a draw.
+- On up to six dots, a review has each move in order, with the verdict of perfect play. It finds a
+  slip exactly when the move gives up a win or a draw, and lists just the moves that would have kept
+  it. Otherwise, it lists the safe links exactly when there were some and the move wasn't one.
 
-**Proved, provided that the layers were solved correctly:** that last rule, from any position, for
-`solve`, `solve --every-move` and `play`. The proof covers the table, the searches, finding a
-position's place in a layer, and which of the kept layers answers a question. It takes three things
-on trust:
+**Proved, provided that the layers were solved correctly:** those last two rules, on any board and
+from any position. The proof covers the table, the searches, finding a position's place in a layer,
+and which of the kept layers answers a question. It takes three things on trust:
 - The bit that's stored and read for each position is right. So sheet.stet, packing.stet,
   shuffle.stet, the solving in endgame.stet and reusing an old layer's memory are only tested.
 - The endgame knows which of Red's patterns contain the figure. That's only tested too.
 - Each step in the atlas only renames the dots. The build checks them all, with a proved check.
 
-**Only tested:** those layers, reading the command line and splitting the input into words, and
-passing the solver's answers on to be played and printed, which includes showing the completed
-figure.
+**Only tested:** those layers, reading the command line and what's typed in a game, and passing the
+solver's answers on to be played and printed, which includes showing the completed figure and
+wording and counting a review's slips.
 - Each layer, back to the one that an opening uses, is compared with playing one round into the
   next. That's done in random games and where Red is running out of moves, for 12 figures on eight
   dots and random ones on six and seven. A random figure can be any that fits the board.
@@ -106,6 +145,10 @@ figure.
   16 free links on. So do the moves that `play` and `solve --every-move` print, in a few on seven.
 - In random games on up to five dots, the printed verdicts and hints are compared with a plain
   search, and the last grid and the announcement with the referee.
+- Reviews are compared with a plain search in random games on up to five dots, and from 15 free
+  links on in three games on seven and eight. Random sessions with undos and reviews, on three to
+  five dots, are compared with a plain list of the moves that stand.
+- slow/ times two of the slowest reviews that were found, against the limit of two seconds.
 - slow/ compares the solver with a plain search in every position of the named figures and two wider
   ones on seven dots, and of the triangle, path and claw on eight. It also has the winners that a
   search to the end gave for 14 figures on eight.
@@ -113,7 +156,7 @@ figure.
   14 links. Red never gets more.
 
 The gate's tests run without vector instructions, and `stet test --optimized` runs them with. In the
-gate, test/optimized.sh only compares five commands' output from builds with and without them.
+gate, test/optimized.sh only compares six commands' output from builds with and without them.
 
 The gate doesn't run slow/. Build each .stet file there as a program, and run it. Pass each .sh file
 the built `avoid`.
