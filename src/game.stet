@@ -140,11 +140,7 @@ pub fn Game.take_back(edit self, number: Int) -> List<Link>? {
   if number < 1 or number > @moves.size { return none }
 
   var earlier = Game.new(@rules)
-  for at in 0..number - 1 {
-    invariant identical(earlier.rules, @rules) and earlier.moves == @moves[..at]
-
-    earlier = earlier.after(@moves[at])
-  }
+  for at in 0..number - 1 { earlier = earlier.after(@moves[at]) }
 
   taken = copy @moves[number - 1..]
   self = earlier

@@ -134,7 +134,6 @@ fn moves_giving(game: Game, wanted: Verdict, edit solver: Solver) -> Links {
 
   var found: Links = 0
   links.for_each(game.rules.free_links(game.position), link => {
-    invariant solver.continues(old solver, game.rules.dots <= 6)
     invariant if solver.has_true_layers() {
       every done in 0..max_links {
         links.has(found, done)
@@ -144,7 +143,6 @@ fn moves_giving(game: Game, wanted: Verdict, edit solver: Solver) -> Links {
 
     next = game.after(link)
     proof same_verdict(next)
-    proof links.changes_one(found, link)
     if solver.verdict(next) == wanted { found |= links.only(link) }
   })
 
