@@ -148,7 +148,7 @@ wording and counting a review's slips.
 - Reviews are compared with a plain search in random games on up to five dots, and from 15 free
   links on in three games on seven and eight. Random sessions with undos and reviews, on three to
   five dots, are compared with a plain list of the moves that stand.
-- slow/ times two of the slowest reviews that were found, against the limit of two seconds.
+- slow/ gives two seconds each to two of the slowest reviews found, and to a hint after a long undo.
 - slow/ compares the solver with a plain search in every position of the named figures and two wider
   ones on seven dots, and of the triangle, path and claw on eight. It also has the winners that a
   search to the end gave for 14 figures on eight.

@@ -35,3 +35,8 @@ expect_quick_review DH,DG,AD,BH,AE,GH,CE \
   AC DG AB BF AD GH CH FH BC CD CE BG FG DE BD AG AH AF EH EF AE CF BH EG
 expect_quick_review EG,CE,BC,AB,CG,AG,DG,EF,FH \
   DH AB BD CD FG GH EH EF DF CF BE AD BG CH CE FH AF BF AH CG DG AC EG
+
+# With the layers that were solved for move 12, this hint would take 4 s and not 0.1 s.
+printf 'undo 1\nhint\n' \
+  | timeout 2 "$program" --dots 8 --figure tetrahedron play AB CD EF GH AC BD EG FH AE BF CG DH \
+  | grep 'Try GH' || { echo "the hint after an undo was wrong, or too slow"; exit 1; }

@@ -52,7 +52,7 @@ full_game='EG CF AC AB FG FH CE BF CH BH BC DF AG CD DH EH DG EF DE AF AD BE GH 
 expect_text '28. Blue BG: '
 [ "$(grep -c ' A slip: ' out)" -eq 11 ]
 
-# The layers that suit a late position would take far too long to answer for the empty board.
+# An undo can go back to before the position that the first layers were solved for.
 printf 'undo 1\nhint\n' \
   | "$PROGRAM" --dots 8 --figure tetrahedron play AB CD EF GH AC BD EG FH AE BF CG DH > out
 expect_text "Red's move: Try GH. With perfect play, it's a draw."
