@@ -20,8 +20,6 @@ pub table Named | drawing: Str        | description: Str {
 pub type Figure { pub readonly name: Text, pub readonly shape: Links }
   where shape != 0 and shape >> max_links == 0
 
-const separators = ascii_set(", ")
-
 // Reads a figure's name, or its links, as in "AB,BC,CA".
 pub fn Figure.parse(text: Str) -> Figure? {
   if Named.from_name(text.lower_ascii()) is some(named) {
@@ -32,17 +30,10 @@ pub fn Figure.parse(text: Str) -> Figure? {
   Figure { name: "figure", shape: try parse_shape(text) }
 }
 
-// A link that's listed twice is refused, since it's probably a slip for another one.
 fn parse_shape(text: Str) -> Links? {
   var shape: Links = 0
-  for word in text.split_in(separators) {
-    if word.is_empty() { continue }
-    link = try links.parse(word)
-    if links.has(shape, link) { return none }
-    shape |= links.only(link)
-  }
-
-  if shape == 0 { none } else { shape }
+  for link in try links.parse_list(text) { shape |= links.only(link) }
+  shape
 }
 
 // Each set in the list is the figure with its dots renamed, and none on the board is missed.

@@ -117,3 +117,19 @@ pub fn parse(word: [u8]) -> Link? {
 }
 
 fn parse_dot(letter: u8) -> Dot? { Dot.of(Int(letter.lower_ascii()) - 'a') }
+
+const separators = ascii_set(", ")
+
+// Reads one or more links, as in "AB,BC,CA", and keeps their order. A link that's listed twice is
+// refused, since it's probably a slip for another one.
+pub fn parse_list(text: Str) -> List<Link>? {
+  var listed = List<Link>()
+  for word in text.split_in(separators) {
+    if word.is_empty() { continue }
+    link = try parse(word)
+    if listed.has(link) { return none }
+    listed.push(link)
+  }
+
+  if listed.is_empty() { none } else { listed }
+}

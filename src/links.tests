@@ -26,3 +26,18 @@ expect parse("hA") == between(0, 7)
 test "other words aren't links" {
   expect parse(each("", "A", "AA", "aA", "AI", "@B", "12", "ABC", "é")) is none
 }
+
+fn read_back(text: Str) -> Text? { (try parse_list(text)).map(link => name(link)).join(" ") }
+
+test read_back {
+  "CD,BE,AF"     => "CD BE AF"
+  "fd,BA,eC"     => "DF AB CE"
+  " GH, AB CD,," => "GH AB CD"
+  ""             => none
+  " , "          => none
+  "AB,CD,ba"     => none
+  "AB,CC"        => none
+  "AB,HI"        => none
+  "ABCD"         => none
+  "triangle"     => none
+}
