@@ -1,6 +1,7 @@
-import ./game { Rules }
-import ./links { Links }
+import ./game { Game, Rules }
+import ./links { Link, Links }
 import ./position { Position }
+import ./samples { safe_links }
 import ./solver { Verdict }
 import ./verdicts { Goal }
 
@@ -40,4 +41,15 @@ pub fn Minimax.red_reaches(edit self, position: Position, goal: Goal) -> Bool {
 pub fn Minimax.verdict(edit self, position: Position) -> Verdict {
   if not @red_reaches(position, :at_least_a_draw) { return :win_for(:blue) }
   if @red_reaches(position, :win) { :win_for(:red) } else { :draw }
+}
+
+// The first link on the list that's free, keeps the verdict, and is safe if any link is.
+pub fn Minimax.preferred_move(edit self, game: Game, preferred: [Link]) -> Link? {
+  safe = safe_links(@rules, game.position, game.position.mover())
+  for link in preferred {
+    if game.moves.has(link) or not (safe.is_empty() or safe.has(link)) { continue }
+    if @verdict(game.position.after(link)) == @verdict(game.position) { return link }
+  }
+
+  none
 }

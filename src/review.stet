@@ -149,7 +149,7 @@ fn moves_giving(game: Game, wanted: Verdict, edit solver: Solver) -> Links {
   found
 }
 
-fn safe_moves(game: Game) -> Links {
+pub fn safe_moves(game: Game) -> Links {
   require game.ending is none
   claim every link in 0..max_links {
     links.has(result, link) == is_safe_move(game.rules, game.position, link)
