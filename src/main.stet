@@ -6,7 +6,7 @@ import terminal
 import ./display { Style }
 import ./figure { Figure, Named }
 import ./game { Game, Rules }
-import ./links { max_dots }
+import ./links { Link, max_dots }
 import ./report
 import ./session { Computer }
 
@@ -34,10 +34,12 @@ data Solve {
 
 data Play {
   computer: Computer = :blue,  // which color the computer plays
+  // links for the computer to try in order, as in CD,BE,AF; it still plays perfectly
+  prefer: Text?,
 }
 
 Solve is cli.Cli { every_move as "-e --every-move" }
-Play is cli.Cli { computer as "-c --computer" }
+Play is cli.Cli { computer as "-c --computer", prefer as "-p --prefer LINKS" }
 
 Options is cli.Cli {
   dots as "-d --dots N", figure as "-f --figure FIGURE", command as "COMMAND"
@@ -64,6 +66,17 @@ fn set_up(options: Options, moves: [Text]) -> Game {
   game
 }
 
+fn preferred_links(list: Text?, dots: Dots) -> List<Link> {
+  text = list else return []
+  preferred = links.parse_list(text)
+    else fail BadSetup { message: "--prefer has to be different links, such as CD,BE,AF" }
+  if preferred.first_where(link => not links.has(links.among(dots), link)) is some(stray) {
+    fail BadSetup { message: "--prefer has {links.name(stray)}, which isn't on this board" }
+  }
+
+  preferred
+}
+
 fn figure_list() -> Text {
   Named.all
     .map(named => "{named.name.pad_end(13)}{named.drawing.pad_end(19)}{named.description}\n")
@@ -80,7 +93,10 @@ fn run() {
   match options.command {
     :solve(moves, solve) =>
       io.write_stdout(report.solution(set_up(options, moves), solve.every_move, style))
-    :play(moves, play) => session.play(set_up(options, moves), play.computer, style)
+    :play(moves, play) => {
+      preferred = preferred_links(play.prefer, options.dots)
+      session.play(set_up(options, moves), play.computer, preferred, style)
+    }
     :review(moves) => io.write_stdout(report.review_of(set_up(options, moves), style))
     :figures => io.write_stdout(figure_list())
   }

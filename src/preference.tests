@@ -4,7 +4,7 @@ import ./minimax { Minimax }
 import ./samples { game_after, link_named, random_opening, random_rules, replay, rules_for }
 
 fn chosen_in(game: Game, preferred: [Link]) -> Link? {
-  var solver = Solver.new(game.rules, :every_move)
+  var solver = Solver.new(game.rules, :whole_game)
   first_playable(preferred, game, edit solver)
 }
 

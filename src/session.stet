@@ -4,6 +4,7 @@ import ./display { Style }
 import ./game { Game }
 import ./links { Link }
 import ./position { Player }
+import ./preference
 import ./report
 import ./solver { Solver }
 
@@ -19,7 +20,7 @@ table is_computer(computer: Computer, player: Player) -> Bool {
 
 const instructions = "Type a link such as AB, or hint, undo, review or quit."
 
-pub fn play(take game: Game, computer: Computer, style: Style) {
+pub fn play(take game: Game, computer: Computer, preferred: [Link], style: Style) {
   var solver = Solver.new(game.rules, :whole_game), input = io.stdin()
   say(display.heading(game.rules))
   if game.ending is none {
@@ -27,10 +28,13 @@ pub fn play(take game: Game, computer: Computer, style: Style) {
     if computer is not :both { say(instructions) }
   }
 
+  // With a solver of its own, trying the list can't sway a hint, or the computer's own choices.
+  var list_solver = Solver.new(game.rules, :whole_game)
   loop {
     mover = game.position.mover()
     if game.ending is none and is_computer(computer, mover) {
-      link = solver.best_move(game)
+      link =
+        preference.first_playable(preferred, game, edit list_solver) else solver.best_move(game)
       game.play(link) catch refusal { panic("the computer's move was refused: {refusal.reason}") }
       say("{mover.title} colors {links.name(link)}.")
       continue
@@ -39,9 +43,13 @@ pub fn play(take game: Game, computer: Computer, style: Style) {
     say("\n{display.board(game, style)}")
     if game.ending is some(ending) { say(display.announcement(game.rules, ending)) }
     if computer is :both { return }
-    if ask(edit game, edit solver, edit input, computer, style) is :left {
-      if game.ending is none { say("The game wasn't finished.") }
-      return
+    match ask(edit game, edit solver, edit input, computer, style) {
+      :moved => {}
+      :took_back => list_solver = Solver.new(game.rules, :whole_game)  // `ask` renewed the other.
+      :left => {
+        if game.ending is none { say("The game wasn't finished.") }
+        return
+      }
     }
   }
 }
