@@ -40,3 +40,10 @@ expect_quick_review EG,CE,BC,AB,CG,AG,DG,EF,FH \
 printf 'undo 1\nhint\n' \
   | timeout 2 "$program" --dots 8 --figure tetrahedron play AB CD EF GH AC BD EG FH AE BF CG DH \
   | grep 'Try GH' || { echo "the hint after an undo was wrong, or too slow"; exit 1; }
+
+# Trying a list needs new layers after a long undo too.
+printf 'undo 1\n' \
+  | timeout 2 "$program" --dots 8 --figure tetrahedron play --computer red --prefer CE,BH \
+    AB CD EF GH AC BD EG FH AE BF CG DH \
+  | grep -A 1 'Took back' | grep 'Red colors CE' \
+  || { echo "the listed move after an undo was wrong, or too slow"; exit 1; }

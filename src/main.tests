@@ -789,12 +789,14 @@ fn question_in(game: Game) -> Text {
   if game.ending is none { "{game.position.mover().title}'s move: " } else { last_question }
 }
 
-// Reads any move of the computer's, which has to keep a plain search's verdict, and then the grid.
+// Reads any move of the computer's, and then the grid. The move has to keep a plain search's
+// verdict, and to be the list's if that has one.
 fn expect_next_turn(
   edit rest: Text,
   edit moves: List<links.Link>,
   rules: Rules,
   computer: Computer,
+  preferred: [links.Link],
 ) {
   var game = replay(rules, moves), plain = Minimax { rules }
   if game.ending is none and game.position.mover().name == computer.name {
@@ -802,6 +804,7 @@ fn expect_next_turn(
     link = link_named(rest[..2])
     expect_next(edit rest, "{links.name(link)}.\n")
     expect plain.verdict(game.position.after(link)) == plain.verdict(game.position)
+    if plain.preferred_move(game, preferred) is some(listed) { expect link == listed }
     game.play(link)
     moves.push(link)
   }
@@ -813,8 +816,7 @@ fn expect_next_turn(
 }
 
 // The model is just the list of moves that stand.
-test "a game with undos and reviews follows the moves that stand" (size: u8, side: u8, seed: u64)
-    with scenarios {
+fn expect_modeled_game(size: u8, side: u8, seed: u64, has_list: Bool) {
   var rng = random.new(seed), typed = List<Text>()
   rules = rules_for(3 + size % 3, links.names(random_rules(3 + size % 3, edit rng).figure.shape))
   computer = [Computer.red, :blue, :neither][side % 3]
@@ -824,12 +826,16 @@ test "a game with undos and reviews follows the moves that stand" (size: u8, sid
     typed.push([link, link, link, "undo", "undo {rng.below(12)}", "review"][rng.below(6)])
   }
 
+  var preferred = links.list(links.among(rules.dots))
+  rng.shuffle(edit preferred)
+  preferred.truncate(if has_list { 1 + rng.below(preferred.size) } else { 0 })
+  play = if has_list { "play -p '{spelled(preferred)}'" } else { "play" }
   options = "-d {rules.dots} -f '{links.names(rules.figure.shape)}'"
   with_tool(() => {
-    output = run_command("play -c {computer} {options} {spelled(moves)}", input: typed.join("\n"))
+    output = run_command("{play} -c {computer} {options} {spelled(moves)}", input: typed.join("\n"))
     introduction = if replay(rules, moves).ending is none { "or quit.\n" } else { "dots.\n" }
     var rest = Text(output.stdout.cut_text(introduction).1 else panic("{output.stdout}"))
-    expect_next_turn(edit rest, edit moves, rules, computer)
+    expect_next_turn(edit rest, edit moves, rules, computer, preferred)
     for line in typed {
       game = replay(rules, moves)
       expect_next(edit rest, question_in(game))
@@ -844,7 +850,7 @@ test "a game with undos and reviews follows the moves that stand" (size: u8, sid
 
         if chosen is some(number) {
           expect_next(edit rest, "Took back {spelled(moves.split_off(number - 1))}.\n")
-          expect_next_turn(edit rest, edit moves, rules, computer)
+          expect_next_turn(edit rest, edit moves, rules, computer, preferred)
         } else {
           expect_next(edit rest, "There's no such move to take back.\n")
         }
@@ -852,7 +858,7 @@ test "a game with undos and reviews follows the moves that stand" (size: u8, sid
         expect_next(edit rest, "You can't color {line}: that link is already colored.\n")
       } else if game.ending is none {
         moves.push(link_named(line))
-        expect_next_turn(edit rest, edit moves, rules, computer)
+        expect_next_turn(edit rest, edit moves, rules, computer, preferred)
       }
     }
 
@@ -861,6 +867,19 @@ test "a game with undos and reviews follows the moves that stand" (size: u8, sid
     expect rest == if last.ending is none { "The game wasn't finished.\n" } else { "" }
     expect output.exit_code == 0
   })
+}
+
+test "a game with undos and reviews follows the moves that stand" (size: u8, side: u8, seed: u64)
+    with scenarios {
+  expect_modeled_game(size, side, seed, has_list: false)
+}
+
+test "with a list, each of the computer's moves depends only on the moves that stand" (
+  size: u8,
+  side: u8,
+  seed: u64,
+) with scenarios {
+  expect_modeled_game(size, side, seed, has_list: true)
 }
 
 // On six dots, the computer often has several equally good moves.
@@ -1219,5 +1238,54 @@ test "only play takes a list, and its help shows it" with scenarios {
     refused = run_command("{each("solve", "review")} --prefer AB")
     expect refused.exit_code == 2 and refused.stdout == "" and refused.stderr.contains("--prefer")
     expect run_command("play --help").stdout.contains("-p, --prefer LINKS")
+  })
+}
+
+fn first_reply(arguments: Str) -> Text {
+  output = run_command("play {arguments}").stdout
+  output.lines().first_where(line => line.contains(" colors ")) else panic("{output}")
+}
+
+test "a list can't make the computer give up a win or a draw, or lose before it has to"
+    with scenarios {
+  with_tool(() => {
+    expect first_reply("-p BC,EF,CF AB CD AC") == "Blue colors CF."
+    expect first_reply("-d 4 -p BD AB CD AC") == "Blue colors AD."
+    expect first_reply("-c red -p BC,EF AB CD AC AD") == "Red colors EF."
+  })
+}
+
+// The same moves are typed with no list, so only trying the list could make the hints differ.
+test "hints don't follow the list" (seed: u64) with scenarios {
+  var rng = random.new(seed), preferred = links.list(links.among(6))
+  rng.shuffle(edit preferred)
+  opening = spelled(random_opening(rules_for(6, "triangle"), 14, edit rng))
+  with_tool(() => {
+    listed = run_command("play -p '{spelled(preferred)}' {opening}", input: "hint\n").stdout
+    reply = line_starting(listed, "Blue colors ").trim_prefix("Blue colors ")[..2]
+    typed = run_command("play -c neither {opening}", input: "{reply}\nhint\n").stdout
+    expect line_starting(listed, "Red's move: Try") == line_starting(typed, "Red's move: Try")
+  })
+}
+
+// All of the moves that would give something up are listed, so the computer tries each in vain.
+test "when the list has nothing for it, the computer chooses as it does without one" (seed: u64)
+    with scenarios {
+  var rng = random.new(seed)
+  rules = rules_for(6, "triangle")
+  game = replay(rules, random_opening(rules, 6 + rng.below(7), edit rng))
+  var plain = Minimax { rules }
+  useless = links.list(links.among(6)).filter(link => plain.preferred_move(game, [link]) is none)
+  arguments = "-c {game.position.mover().name} {spelled(game.moves)}"
+  with_tool(() => {
+    expect run_command("play -p '{spelled(useless)}' {arguments}", input: "hint\n")
+      == run_command("play {arguments}", input: "hint\n")
+  })
+}
+
+test "a link that was passed over is played once it keeps the win" with scenarios {
+  with_tool(() => {
+    expect run_command("play -c both -p BC,EF AB CD AC").stdout
+      .contains("Blue wins.\nBlue colors AD.\nRed colors EF.\nBlue colors BC.\n")
   })
 }

@@ -57,6 +57,14 @@ printf 'undo 1\nhint\n' \
   | "$PROGRAM" --dots 8 --figure tetrahedron play AB CD EF GH AC BD EG FH AE BF CG DH > out
 expect_text "Red's move: Try GH. With perfect play, it's a draw."
 
+# With every link on its list, the computer still leaves a review nothing to remark on.
+"$PROGRAM" --dots 8 --figure square play --computer both --prefer "$full_game" > played
+"$PROGRAM" --dots 8 --figure square review $(sed -n 's/.* colors \(..\)\./\1/p' played) > out
+expect_text '1. Red EG: '
+expect_text 'Red completed the square'
+expect_text 'Nobody slipped.'
+[ "$(grep -c 'Still safe' out)" -eq 0 ]
+
 status=0
 "$PROGRAM" solve AB AB 2> out || status=$?
 [ "$status" -eq 2 ]
