@@ -1,7 +1,7 @@
 // Why comparing the solver's verdicts finds just the moves that give something up.
 part of review
 
-proof fn same_verdict(game: Game) {
+pub proof fn same_verdict(game: Game) {
   claim true_verdict(game) == verdict_at(game.rules, game.position)
   claim if game.rules.dots <= 6 { free_count(game.rules, game.position) <= 15 }
 }
@@ -25,5 +25,28 @@ proof fn worse_means_given_up(game: Game, link: Link, next: Game) {
 
   if can_force(rules, next.position, :win) {
     perfect.win_is_at_least_a_draw(rules, perfect.movers(next.position), waiters(next.position))
+  }
+}
+
+// No move can improve its player's verdict, so any change is for the worse.
+pub proof fn changed_means_given_up(game: Game, link: Link, next: Game) {
+  spec rules = game.rules
+  spec position = game.position
+
+  require game.ending is none, links.has(rules.free_links(position), link)
+  require identical(next.rules, rules), next.position == position.after(link)
+
+  claim (verdict_at(rules, next.position) != verdict_at(rules, position))
+    == gives_up(rules, position, link)
+  claim (next.ending is some(:loss(_, _))) == not is_safe_move(rules, position, link)
+  claim if can_force(rules, position, :at_least_a_draw) or can_force(rules, position, :win) {
+    any other in 0..max_links { is_safe_move(rules, position, other) }
+  }
+
+  worse_means_given_up(game, link, next)
+  perfect.turn_passes(rules, position, link)
+  prove if keeps(rules, position, link, :win) { can_force(rules, position, :win) }
+  prove if keeps(rules, position, link, :at_least_a_draw) {
+    can_force(rules, position, :at_least_a_draw)
   }
 }
