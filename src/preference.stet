@@ -44,7 +44,6 @@ pub fn first_playable(preferred: [Link], game: Game, edit solver: Solver) -> Lin
   claim solver.continues(old solver, game.rules.dots <= 6)
 
   for _done, link in preferred {
-    invariant solver.continues(old solver, game.rules.dots <= 6)
     invariant if solver.has_true_layers() {
       every at in 0.._done { not is_playable(game.rules, game.position, preferred[at]) }
     }

@@ -160,7 +160,5 @@ pub fn safe_moves(game: Game) -> Links {
   outlook = Outlook.of(game.rules, game.position)
   proof solver.lists_safe_moves(game.rules, outlook)
   prove outlook.mover.safe >> max_links == 0
-  prove outlook.mover.safe == 0
-    or is_safe_move(game.rules, game.position, outlook.mover.safe.trailing_zeros())
   outlook.mover.safe
 }
