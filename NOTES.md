@@ -23,7 +23,7 @@
 10. In the same position, the same `--prefer` list gives the computer the same link, or none,
     whatever hints, reviews or undos came before.
 11. The list never limits what a person may play.
-12. Without `--prefer`, the computer chooses every move for itself.
+12. Without `--prefer`, a game goes exactly as it would if the option didn't exist.
 
 ## Other rules
 - If the links run out and nobody has completed the figure, it's a draw.

@@ -14,6 +14,7 @@ wins with perfect play, plays perfectly against you, and shows where a game went
     tmp/avoid figures                           # list the figures that have names
     tmp/avoid play                              # you're Red: type a link such as AB
     tmp/avoid play --computer red               # or blue, both or neither
+    tmp/avoid play --prefer CD,BE,AF            # give the computer links to try first, in order
     tmp/avoid review AB CD AC AD BC             # go over a game, move by move
 
 `solve` and `play` can both start after some moves:
@@ -69,6 +70,17 @@ In `play`, you can type these in place of a link. All but `hint` still work when
 | `undo N` | Take back move N, as the review numbers it, and all later ones |
 | `quit` | Stop |
 
+To have a class meet one line of play, give `play` a list with `--prefer` or `-p`. On each of its
+turns, the computer goes down the list from the start, and colors the first link that it can play.
+If there's none, it chooses for itself. It silently passes over a link that:
+- is already colored,
+- would give up a win or a draw, or
+- would complete the figure while another link is safe.
+
+So check your line with `avoid review` first. The computer won't make a move that's marked there as a
+slip, or with links that were still safe. With `--computer both`, both colors use the one list. It
+never limits a person's moves, and hints don't follow it.
+
 ## How it works
 A position is two edge masks. Its key is those masks under a canonical labeling, which
 src/labeling.stet finds by refining the dots into classes and breaking ties, in about 90 ns.
@@ -91,6 +103,7 @@ backward from the full board, on all cores, and then searches only the few moves
 | solving the other named figures, except the tetrahedron | 10 to 20 ms | up to 17 MB |
 | solving a drawn game, such as the tetrahedron or AB,BC,CA,CD,DE,EF,FG,BH | 35 to 45 ms | up to 19 MB |
 | a whole game of the hexagon or the tetrahedron | 25 to 40 ms | up to 36 MB |
+| a whole game with all 28 links in `--prefer`, over 250 random lists and figures | 100 ms typically, 320 ms at most | up to 66 MB |
 | reviewing a whole game, over 1,600 random games and figures | 65 ms typically, 270 ms at most | up to 38 MB |
 
 It takes about 2.5 times as long on one core, and likewise with only AVX2. Use `stet build`, since a
@@ -112,7 +125,8 @@ return, so they don't rule out a crash or a hang.
   the turn passes. A refused move changes nothing.
 - A word is read as a link exactly when it's that link's two letters, and a link is printed as
   those. The list that a set's names are printed from has just that set's links.
-- The computer chooses a free link, and completes the figure only if every free link would.
+- The computer chooses a free link, and completes the figure only if every free link would. That goes
+  for a link from a `--prefer` list too.
 - When the counting shortcut gives an answer, it's the true one.
 - Taking back move N succeeds exactly when there is one, and leaves the very game that the earlier
   moves make. `undo` alone goes back to just before a person's latest move, and is refused only if
@@ -123,8 +137,11 @@ return, so they don't rule out a crash or a hang.
 - On up to six dots, a review has each move in order, with the verdict of perfect play. It finds a
   slip exactly when the move gives up a win or a draw, and lists just the moves that would have kept
   it. Otherwise, it lists the safe links exactly when there were some and the move wasn't one.
+- On up to six dots, a `--prefer` list gives its first link that's free, gives up no win or draw, and
+  is safe if any link is. It gives none only if it has no such link. So the answer depends only on
+  the list and the position.
 
-**Proved, provided that the layers were solved correctly:** those last two rules, on any board and
+**Proved, provided that the layers were solved correctly:** those last three rules, on any board and
 from any position. The proof covers the table, the searches, finding a position's place in a layer,
 and which of the kept layers answers a question. It takes three things on trust:
 - The bit that's stored and read for each position is right. So sheet.stet, packing.stet,
@@ -147,8 +164,11 @@ wording and counting a review's slips.
   search, and the last grid and the announcement with the referee.
 - Reviews are compared with a plain search in random games on up to five dots, and from 15 free
   links on in three games on seven and eight. Random sessions with undos and reviews, on three to
-  five dots, are compared with a plain list of the moves that stand.
-- slow/ gives two seconds each to two of the slowest reviews found, and to a hint after a long undo.
+  five dots, are compared with a plain list of the moves that stand, with and without `--prefer`.
+- Reading a `--prefer` list, and using it only for the computer's moves, are only tested. Its choice
+  is compared with a plain search in random endgames, and in two positions with 17 free links.
+- slow/ gives two seconds each to two of the slowest reviews found, and to a hint and a listed move
+  after a long undo.
 - slow/ compares the solver with a plain search in every position of the named figures and two wider
   ones on seven dots, and of the triangle, path and claw on eight. It also has the winners that a
   search to the end gave for 14 figures on eight.
