@@ -124,26 +124,29 @@ return, so they don't rule out a crash or a hang.
 - A move is allowed exactly when the game is on and the link is free. It colors just that link, and
   the turn passes. A refused move changes nothing.
 - A word is read as a link exactly when it's that link's two letters, and a link is printed as
-  those. The list that a set's names are printed from has just that set's links.
+  those. Putting links in order for printing neither drops one nor brings in another.
 - The computer chooses a free link, and completes the figure only if every free link would. That goes
   for a link from a `--prefer` list too.
-- When the counting shortcut gives an answer, it's the true one.
 - Taking back move N succeeds exactly when there is one, and leaves the very game that the earlier
   moves make. `undo` alone goes back to just before a person's latest move, and is refused only if
-  there's none. A refused undo changes nothing, and a review can only read the game.
-- If the solver is only asked about positions with at most 15 free links, as in every game on up to
-  six dots, its verdicts are those of perfect play, and the move that it chooses never gives up a
-  win or a draw.
-- On up to six dots, a review has each move in order, with the verdict of perfect play. It finds a
-  slip exactly when the move gives up a win or a draw, and lists just the moves that would have kept
-  it. Otherwise, it lists the safe links exactly when there were some and the move wasn't one.
-- On up to six dots, a `--prefer` list gives its first link that's free, gives up no win or draw, and
-  is safe if any link is. It gives none only if it has no such link. So the answer depends only on
-  the list and the position.
+  there's none. The computer may then choose a different move than it did before.
+- A review or a refused undo never changes the game.
 
-**Proved, provided that the layers were solved correctly:** those last three rules, on any board and
-from any position. The proof covers the table, the searches, finding a position's place in a layer,
-and which of the kept layers answers a question. It takes three things on trust:
+**Proved on up to six dots,** where the solver searches to the end and uses no layers:
+- The solver's verdicts are those of perfect play, and the move that it chooses never gives up a win
+  or a draw. That also holds on a larger board, if the solver is only asked about positions with at
+  most 15 free links.
+- A review has each move in order, with the verdict of perfect play. It finds a slip exactly when
+  the move gives up a win or a draw, and lists just the moves that would have kept it. If a player
+  who was already lost completes the figure, it lists just the links that were still safe.
+- The link taken from a `--prefer` list is the first that the computer can play: one that's free,
+  keeps any win or draw, and doesn't complete the figure while another link is safe. If there's no
+  such link, none is taken. So what's taken depends only on the list and the position. That isn't so
+  of hints, or of the moves that the computer chooses for itself.
+
+**On seven and eight dots, those three rules are proved only if the layers were solved correctly.**
+The proof covers the table, the searches, finding a position's place in a layer, and which of the
+kept layers answers a question. It takes three things on trust:
 - The bit that's stored and read for each position is right. So sheet.stet, packing.stet,
   shuffle.stet, the solving in endgame.stet and reusing an old layer's memory are only tested.
 - The endgame knows which of Red's patterns contain the figure. That's only tested too.
@@ -166,7 +169,9 @@ wording and counting a review's slips.
   links on in three games on seven and eight. Random sessions with undos and reviews, on three to
   five dots, are compared with a plain list of the moves that stand, with and without `--prefer`.
 - Reading a `--prefer` list, and using it only for the computer's moves, are only tested. Its choice
-  is compared with a plain search in random endgames, and in two positions with 17 free links.
+  is compared with a plain search in random endgames, and in two positions with 17 free links. On
+  seven and eight dots, a list can change which of the equally good moves is hinted or chosen later
+  (see REVIEWS.md).
 - slow/ gives two seconds each to two of the slowest reviews found, and to a hint and a listed move
   after a long undo.
 - slow/ compares the solver with a plain search in every position of the named figures and two wider
