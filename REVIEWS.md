@@ -45,3 +45,31 @@ once the list runs out. It happened in 1 to 3% of random short games on seven an
 - The printed keys of 1,500 renamed positions on five dots matched just when the positions were alike.
 - Bad lists, figures and moves, odd `undo` numbers, CRLF, invalid UTF-8, a 300 MB line, closed input
   and output, a full disk, piping `play` into itself, and color on a terminal all did as documented.
+
+## 2027-01-09, a second review, at 444e187
+
+No new bug. The one above still happens, and there's nothing new for the owner to decide. This
+review looked where the first didn't, above all at early positions on eight dots.
+
+### What was tried
+- **Every figure on every board,** against separate solvers that use none of the program's code.
+  Apart from renamings, that's 12,345 figures on eight dots and 1,245 cases on two to seven, each
+  drawn with shuffled letters. Each got `solve` from the empty board and from a random early position,
+  `solve --every-move`, a `review` of a random game, and `play -c both`, with a list half the time.
+  Every verdict, slip and move that was checked agreed. On eight dots, that's those up to move 13,
+  and how each `play` ended. The layers are still only tested, but now for every figure.
+- On eight dots, Red wins with 21 figures, Blue with 478, and the rest are drawn. For those 499,
+  `solve --every-move` agreed in 1,991 more positions with up to 12 links colored. 32 of those ran
+  under valgrind, which has no AVX-512.
+- In 800 sessions on six and seven dots, with lists, starting moves, hints, reviews and `undo N`, all
+  24,000 replies agreed with a separate solver. The computer always took the first playable link.
+- Without `--prefer`, 600 random commands on four to eight dots printed just what the build from
+  before the ticket prints (b2adaa3).
+- NOTES.md lets a hint change the computer's later choices, but none did in 2,700 random games.
+- The slowest review found, of a figure with ten links, took 0.6 s, and about the same on one core.
+  README.md's times weren't confirmed: the tetrahedron took 190 ms and not 45, but this machine's
+  own speed varied threefold. 600 rounds of hint, review and undo in one session on eight dots
+  stayed at 48 MB, and didn't slow down.
+- On a terminal: Ctrl-D in mid-line, Ctrl-C, stopping and resuming, arrow keys and non-blocking
+  input. Also a folder as input, options in odd forms and places, two dots, and undoing starting
+  moves or the computer's first move. None misbehaved.
