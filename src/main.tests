@@ -1289,3 +1289,30 @@ test "a link that was passed over is played once it keeps the win" with scenario
       .contains("Blue wins.\nBlue colors AD.\nRed colors EF.\nBlue colors BC.\n")
   })
 }
+
+// The computer's moves and the hints, in the order that they were printed.
+fn links_offered(arguments: Str, input: Str) -> List<Text> {
+  run_command("play {arguments}", input: input).stdout.lines().filter_map(line => {
+    rest = try (line.cut_text(" colors ").1 else line.cut_text(" Try ").1)
+    Text(rest[..2])
+  })
+}
+
+// The list has just the links that the computer would have played anyway.
+test "a list doesn't change the move or the hint that comes after it" with scenarios {
+  (figure, input) = each(("triangle", "BE\nCE\nDF\n"), ("square", "CG\nhint\n"))
+  with_tool(() => {
+    offered = links_offered("-d 7 -f {figure} -c red", input)
+    expect offered.size == input.lines().size + 1
+    listed = offered[..offered.size - 1].join(",")
+    expect links_offered("-d 7 -f {figure} -c red -p {listed}", input) == offered
+  })
+}
+
+test "a move that's tried again after an undo gets the same reply" with scenarios {
+  with_tool(() => {
+    [first, second] =
+      links_offered("-d 7 -f square", "AC\nundo\nAC\n") else panic("not two replies")
+    expect first == second
+  })
+}
