@@ -1316,3 +1316,76 @@ test "a move that's tried again after an undo gets the same reply" with scenario
     expect first == second
   })
 }
+
+// Asks `solve` about the position, with each player's moves in another order, and the figure drawn
+// with other letters.
+fn expect_solves_link(word: Str, game: Game, edit rng: random.Rng) {
+  var red = links.list(game.position.red), blue = links.list(game.position.blue)
+  rng.shuffle(edit red)
+  rng.shuffle(edit blue)
+  moves =
+    List.filled_by(game.moves.size, at => if at % 2 == 0 { red[at / 2] } else { blue[at / 2] })
+  drawing = links.names(rng.choice(game.rules.copies) else panic("the figure fits"))
+  command = ["solve", "solve -e"][rng.below(2)]
+  output = run_command("{command} -d {game.rules.dots} -f '{drawing}' {spelled(moves)}").stdout
+  expect line_starting(output, "A best move: ") == "A best move: {word}"
+}
+
+// Follows what `play` printed between two questions, and checks each link that it chose itself.
+fn expect_chosen_links(
+  answer: Str,
+  edit game: Game,
+  preferred: [links.Link],
+  edit rng: random.Rng,
+) {
+  for line in answer.lines() {
+    match line.words().list() {
+      ["Took", "back", ..] => {
+        kept = game.moves.size - (line.words().count() - 2)
+        game = replay(game.rules, game.moves[..kept])
+      }
+      ["Try", word, ..] => expect_solves_link(word[..2], game, edit rng)
+      [_, "colors", word] => {
+        link = link_named(word[..2])
+        if not preferred.has(link) { expect_solves_link(word[..2], game, edit rng) }
+        game.play(link)
+      }
+      else => {}
+    }
+  }
+}
+
+test "whatever came before, each hint and each of the computer's own moves is solve's" (
+  size: u8,
+  computer: Computer,
+  seed: u64,
+) with scenarios {
+  set_time_limit(120s)
+  var rng = random.new(seed)
+  rules = random_rules(5 + size % 3, edit rng)
+  var preferred = links.list(links.among(rules.dots))
+  link_count = preferred.size
+  rng.shuffle(edit preferred)
+  preferred.truncate(rng.below(5))
+  start = random_opening(rules, link_count - rng.below(6), edit rng)
+  typed = List.filled_by(10, _ => {
+    link = links.name(rng.below(link_count))
+    [link, link, link, "hint", "hint", "undo", "undo {rng.below(6)}", "review"][rng.below(8)]
+  })
+
+  play = if preferred.is_empty() { "play" } else { "play -p '{spelled(preferred)}'" }
+  options = "-c {computer} -d {rules.dots} -f '{links.names(rules.figure.shape)}'"
+  with_tool(() => {
+    played = run_command("{play} {options} {spelled(start)}", input: typed.join("\n"))
+    expect played.exit_code == 0
+    var game = replay(rules, start)
+    output = played.stdout.replace(last_question, "move: ")
+    for at, answer in output.split_text("move: ").list() {
+      if typed.get(at - 1) is some(line) and links.parse(line) is some(link) {
+        if game.ending is none and not game.moves.has(link) { game.play(link) }
+      }
+
+      expect_chosen_links(answer, edit game, preferred, edit rng)
+    }
+  })
+}

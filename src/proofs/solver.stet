@@ -1,4 +1,4 @@
-// What the search knows as it goes through a position's moves.
+// What the search knows as it goes through a position's moves, and that its past doesn't matter.
 part of solver
 
 pub proof fn lists_safe_moves(rules: Rules, view: Outlook) {
@@ -77,4 +77,22 @@ spec fn is_progress(
   link = found else return is_sorted_out(solver, view, goal, untried, end)
   links.has(view.mover.safe, link)
     and (keeps(solver.rules, view.position, link, goal) or not solver.has_true_layers())
+}
+
+// The same position always gets the same link, however it was reached, and whatever the solvers
+// have been asked before. Nothing calls this. It's a function since a claim can't edit a solver.
+pub fn same_position_gets_same_link(
+  edit solver: Solver,
+  game: Game,
+  edit other_solver: Solver,
+  other_game: Game,
+) -> Bool {
+  claim if identical(game.rules, other_game.rules)
+      and game.position == other_game.position
+      and solver.has_true_layers()
+      and other_solver.has_true_layers() {
+    result
+  }
+
+  solver.best_move(game) == other_solver.best_move(other_game)
 }
