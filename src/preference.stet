@@ -1,22 +1,10 @@
 // Chooses the computer's move from a list of links that it has been asked to prefer.
-import ./game { Game, Rules }
-import ./links { Link, max_links }
+import ./game { Game }
+import ./links { Link }
 import ./perfect { can_force }
-import ./position { Position }
 import ./review
-import ./solver { Solver, is_safe_move, keeps }
+import ./solver { Solver, is_careful, is_playable, keeps }
 import ./verdicts { Goal }
-
-// The link is free, and completes the figure only if every free link would.
-spec fn is_careful(rules: Rules, position: Position, link: Link) -> Bool {
-  links.has(rules.free_links(position), link)
-    and (is_safe_move(rules, position, link)
-      or every other in 0..max_links { not is_safe_move(rules, position, other) })
-}
-
-spec fn is_playable(rules: Rules, position: Position, link: Link) -> Bool {
-  is_careful(rules, position, link) and not review.gives_up(rules, position, link)
-}
 
 // Returns the first of the links that the computer can play, if there is one.
 pub fn first_playable(preferred: [Link], game: Game, edit solver: Solver) -> Link? {

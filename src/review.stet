@@ -6,8 +6,7 @@ import ./links { Link, Links, max_links }
 import ./outlook { Outlook }
 import ./perfect { can_force, waiters }
 import ./position { Player, Position, after_moves }
-import ./solver { Solver, Verdict, free_count, is_safe_move, keeps, true_verdict }
-import ./verdicts { Goal }
+import ./solver { Solver, Verdict, free_count, gives_up, is_safe_move, keeps, true_verdict }
 
 // `start` is the empty board's verdict.
 pub data Review { start: Verdict, moves: List<Judged> }
@@ -28,13 +27,6 @@ pub spec fn verdict_at(rules: Rules, position: Position) -> Verdict {
   if rules.has_figure(waiters(position)) { return :win_for(mover) }
   if not can_force(rules, position, :at_least_a_draw) { return :win_for(mover.other()) }
   if can_force(rules, position, :win) { :win_for(mover) } else { :draw }
-}
-
-// The player could force a win or a draw, and after this move they can't.
-pub spec fn gives_up(rules: Rules, position: Position, link: Link) -> Bool {
-  any goal: Goal {
-    can_force(rules, position, goal) and not keeps(rules, position, link, goal)
-  }
 }
 
 pub spec fn leads_to(rules: Rules, position: Position, link: Link, verdict: Verdict) -> Bool {

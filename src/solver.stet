@@ -52,6 +52,24 @@ pub spec fn keeps(rules: Rules, position: Position, link: Link, goal: Goal) -> B
     )
 }
 
+// The player could force a win or a draw, and after this move they can't.
+pub spec fn gives_up(rules: Rules, position: Position, link: Link) -> Bool {
+  any goal: Goal {
+    can_force(rules, position, goal) and not keeps(rules, position, link, goal)
+  }
+}
+
+// The link is free, and completes the figure only if every free link would.
+pub spec fn is_careful(rules: Rules, position: Position, link: Link) -> Bool {
+  links.has(rules.free_links(position), link)
+    and (is_safe_move(rules, position, link)
+      or every other in 0..max_links { not is_safe_move(rules, position, other) })
+}
+
+pub spec fn is_playable(rules: Rules, position: Position, link: Link) -> Bool {
+  is_careful(rules, position, link) and not gives_up(rules, position, link)
+}
+
 pub spec fn free_count(rules: Rules, position: Position) -> Int {
   rules.free_links(position).count_ones()
 }
