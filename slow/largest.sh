@@ -39,7 +39,7 @@ expect_quick_review EG,CE,BC,AB,CG,AG,DG,EF,FH \
 # With the layers that were solved for move 12, this hint would take 4 s and not 0.1 s.
 printf 'undo 1\nhint\n' \
   | timeout 2 "$program" --dots 8 --figure tetrahedron play AB CD EF GH AC BD EG FH AE BF CG DH \
-  | grep 'Try GH' || { echo "the hint after an undo was wrong, or too slow"; exit 1; }
+  | grep 'Try AB' || { echo "the hint after an undo was wrong, or too slow"; exit 1; }
 
 # Trying a list needs new layers after a long undo too.
 printf 'undo 1\n' \

@@ -29,7 +29,7 @@ for figure in triangle square pentagon hexagon path claw diamond bowtie \
 done
 
 for figure in tetrahedron AB,BC,CA,CD,DE,EF,FG,BH; do
-  expect_result "it's a draw" GH "It's a draw."
+  expect_result "it's a draw" AB "It's a draw."
 done
 
 for figure in pentagon bowtie; do

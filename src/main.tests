@@ -1317,6 +1317,66 @@ test "a move that's tried again after an undo gets the same reply" with scenario
   })
 }
 
+test "a hint and a reply are repeated after an undo" with scenarios {
+  expected = """
+    Avoid the square (AB AD BC CD) on 7 dots.
+    With perfect play, Red wins.
+    Type a link such as AB, or hint, undo, review or quit.
+
+       A  B  C  D  E  F  G
+    A     .  .  b  .  r  b
+    B  .     .  .  .  b  .
+    C  .  .     b  .  r  .
+    D  b  .  b     r  .  r
+    E  .  .  .  r     b  r
+    F  r  b  r  .  b     .
+    G  b  .  .  r  r  .
+
+    Red's move: Try AC. With perfect play, Red wins.
+    Red's move: Blue colors AC.
+
+       A  B  C  D  E  F  G
+    A     .  b  b  .  r  b
+    B  .     .  .  r  b  .
+    C  b  .     b  .  r  .
+    D  b  .  b     r  .  r
+    E  .  r  .  r     b  r
+    F  r  b  r  .  b     .
+    G  b  .  .  r  r  .
+
+    Red's move: Took back BE AC.
+
+       A  B  C  D  E  F  G
+    A     .  .  b  .  r  b
+    B  .     .  .  .  b  .
+    C  .  .     b  .  r  .
+    D  b  .  b     r  .  r
+    E  .  .  .  r     b  r
+    F  r  b  r  .  b     .
+    G  b  .  .  r  r  .
+
+    Red's move: Try AC. With perfect play, Red wins.
+    Red's move: Blue colors AC.
+
+       A  B  C  D  E  F  G
+    A     .  b  b  .  r  b
+    B  .     .  .  r  b  .
+    C  b  .     b  .  r  .
+    D  b  .  b     r  .  r
+    E  .  r  .  r     b  r
+    F  r  b  r  .  b     .
+    G  b  .  .  r  r  .
+
+    Red's move: The game wasn't finished.
+
+    """
+  input = "hint\nBE\nundo\nhint\nBE\nquit\n"
+  with_tool(() => {
+    expect run_command("play -d 7 -f square EG BF CF AG AF CD DE AD DG EF", input: input)
+      == CommandResult { stdout: expected }
+  })
+}
+
 // Asks `solve` about the position, with each player's moves in another order, and the figure drawn
 // with other letters.
 fn expect_solves_link(word: Str, game: Game, edit rng: random.Rng) {

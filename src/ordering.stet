@@ -1,5 +1,6 @@
 // Guesses which moves are best, so that the search tries those first. A bad guess only costs time.
-import ./links { Link, Links }
+// The same order chooses among equally good moves, so it has to depend on the position alone.
+import ./links { Link, Links, max_links }
 import ./outlook { Outlook }
 
 // A cost for each link, padded to a whole number of vectors.
@@ -37,13 +38,26 @@ inline fn add_to_each(edit total: Costs, set: Links, cost: u32) {
   }
 }
 
+// Links of the same cost go by their numbers, so no two are tied.
+pub spec fn is_no_later(link: Link, other: Link, by: Costs) -> Bool {
+  by[link] < by[other] or (by[link] == by[other] and link <= other)
+}
+
 pub fn cheapest(choices: Links, by: Costs) -> Link {
   require choices != 0
   claim links.has(choices, result)
+  claim every other in 0..max_links {
+    if links.has(choices, other) { is_no_later(result, other, by) }
+  }
 
   var best = choices.trailing_zeros()
   links.for_each(choices, link => {
-    invariant 0 <= best < 32 and (choices >> best) & 1 != 0
+    invariant 0 <= best < 32 and (choices >> best) & 1 != 0 and best <= link
+    invariant every done in 0..max_links {
+      if done < link and links.has(choices, done) {
+        by[best] < by[done] or (by[best] == by[done] and best <= done)
+      }
+    }
 
     if by[link] < by[best] { best = link }
   })

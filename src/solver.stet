@@ -7,7 +7,7 @@ import ./counting
 import ./game { Game, Rules }
 import ./labeling { Key }
 import ./links { Link, Links, max_links }
-import ./ordering
+import ./ordering { Costs }
 import ./outlook { Outlook }
 import ./perfect { can_force, is_safe, movers, waiters }
 import ./position { Player, Position }
@@ -70,6 +70,13 @@ pub spec fn is_playable(rules: Rules, position: Position, link: Link) -> Bool {
   is_careful(rules, position, link) and not gives_up(rules, position, link)
 }
 
+// It's the first playable link in order of cost.
+spec fn is_chosen(rules: Rules, position: Position, costs: Costs, link: Link) -> Bool {
+  is_playable(rules, position, link) and every other in 0..max_links {
+    if is_playable(rules, position, other) { ordering.is_no_later(link, other, costs) }
+  }
+}
+
 pub spec fn free_count(rules: Rules, position: Position) -> Int {
   rules.free_links(position).count_ones()
 }
@@ -110,8 +117,8 @@ pub fn Solver.verdict(edit self, game: Game) -> Verdict {
   if @reaches(outlook, key, :win, edit deeper) { :win_for(mover) } else { :draw }
 }
 
-// Returns a move that keeps the verdict. A player who is lost still plays a safe link while there
-// is one, since the opponent may slip.
+// Returns the position's chosen link, which is the cheapest that keeps the verdict. A player who is
+// lost still plays a safe link while there is one, since the opponent may slip.
 pub fn Solver.best_move(edit self, game: Game) -> Link {
   require game.rules == @rules, game.ending is none
   claim links.has(game.rules.free_links(game.position), result)
@@ -126,6 +133,17 @@ pub fn Solver.best_move(edit self, game: Game) -> Link {
   // Whatever the layers say, it completes the figure only when every free link would.
   claim is_safe_move(game.rules, game.position, result)
     or every link in 0..max_links { not is_safe_move(game.rules, game.position, link) }
+
+  // The choice among equally good links depends on nothing but the rules and the position.
+  claim if @has_true_layers() {
+    is_chosen(
+      game.rules,
+      game.position,
+      ordering.costs(Outlook.of(game.rules, game.position)),
+      result,
+    )
+  }
+
   claim @continues(old self, free_count(game.rules, game.position) <= 15)
 
   outlook = Outlook.of(@rules, game.position)
@@ -145,7 +163,8 @@ pub fn Solver.best_move(edit self, game: Game) -> Link {
   }
 
   var deeper = scratch_outlooks()
-  @find_move(outlook, goal, edit deeper) else panic("no move keeps the verdict")
+  @cheapest_keeping(outlook, goal, @label_moves(outlook), outlook.mover.safe, edit deeper)
+    else panic("no move keeps the verdict")
 }
 
 // One for each level of the search.
@@ -177,33 +196,59 @@ fn Solver.reaches(
     none
   }
 
-  is_reached = from_book else (@find_move(outlook, goal, edit deeper) is not none)
+  is_reached = from_book else @has_move(outlook, goal, edit deeper)
   @solved.record(key, goal, is_reached)
   is_reached
 }
 
-// Returns a move that forces the goal, if there is one.
-fn Solver.find_move(edit self, outlook: Outlook, goal: Goal, edit deeper: [Outlook]) -> Link? {
+// Returns whether any move forces the goal. It doesn't say which, since the one that it comes to
+// first depends on what's in the table.
+fn Solver.has_move(edit self, outlook: Outlook, goal: Goal, edit deeper: [Outlook]) -> Bool {
   proved require outlook.is_right(@rules)
+  claim if @has_true_layers() {
+    result == any link in 0..max_links { keeps(@rules, outlook.position, link, goal) }
+  }
+
+  claim @continues(old self, free_count(old @rules, outlook.position) <= 15)
+
+  keys = @label_moves(outlook)
+
+  // A move that's already known to work saves searching any.
+  (known_move, untried) = @look_up_moves(outlook, goal, keys)
+  if known_move is not none { return true }
+  untried != 0 and @cheapest_keeping(outlook, goal, keys, untried, edit deeper) is not none
+}
+
+// Returns the cheapest of these moves that forces the goal, if any does.
+inline fn Solver.cheapest_keeping(
+  edit self,
+  outlook: Outlook,
+  goal: Goal,
+  keys: [u64; max_links],
+  moves: Links,
+  edit deeper: [Outlook],
+) -> Link? {
+  proved require outlook.is_right(@rules),
+    every link in 0..max_links { has_key(outlook, keys, link) },
+    is_sorted_out(self, outlook, goal, moves, max_links)
   spec is_late = free_count(old @rules, outlook.position) <= 15
   claim if result is some(link) { links.has(outlook.mover.safe, link) }
   claim if @has_true_layers() and result is some(link) {
     keeps(@rules, outlook.position, link, goal)
   }
 
-  claim if @has_true_layers() and result is none {
-    every link in 0..max_links { not keeps(@rules, outlook.position, link, goal) }
+  claim if @has_true_layers() {
+    every other in 0..max_links {
+      if keeps(@rules, outlook.position, other, goal) {
+        result is some(link) and ordering.is_no_later(link, other, ordering.costs(outlook))
+      }
+    }
   }
 
   claim @continues(old self, is_late)
 
-  keys = @label_moves(outlook)
-
-  // A move that's already known to work saves searching any.
-  var (known_move, untried) = @look_up_moves(outlook, goal, keys)
-  if known_move is not none or untried == 0 { return known_move }
-
   costs = ordering.costs(outlook)
+  var untried = moves
   while untried != 0 {
     invariant @continues(old self, is_late), is_sorted_out(self, outlook, goal, untried, max_links)
 

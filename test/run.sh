@@ -55,7 +55,7 @@ expect_text '28. Blue BG: '
 # An undo can go back to before the position that the first layers were solved for.
 printf 'undo 1\nhint\n' \
   | "$PROGRAM" --dots 8 --figure tetrahedron play AB CD EF GH AC BD EG FH AE BF CG DH > out
-expect_text "Red's move: Try GH. With perfect play, it's a draw."
+expect_text "Red's move: Try AB. With perfect play, it's a draw."
 
 # With every link on its list, the computer still leaves a review nothing to remark on.
 "$PROGRAM" --dots 8 --figure square play --computer both --prefer "$full_game" > played
