@@ -44,7 +44,7 @@ fn move_line(outcome: Str, moves: Links) -> Text {
   if moves == 0 { "" } else { "Moves that {outcome}: {links.names(moves)}\n" }
 }
 
-// It has a solver of its own, so that reviewing can't affect the computer's choices in a game.
+// It has a solver of its own, since a game's may have layers that only suit its later positions.
 pub fn review_of(game: Game, style: Style) -> Text {
   var solver = Solver.new(game.rules, :whole_game)
   Review { start, moves } = Review.of(game, edit solver)

@@ -28,13 +28,10 @@ pub fn play(take game: Game, computer: Computer, preferred: [Link], style: Style
     if computer is not :both { say(instructions) }
   }
 
-  // With a solver of its own, trying the list can't sway a hint, or the computer's own choices.
-  var list_solver = Solver.new(game.rules, :whole_game)
   loop {
     mover = game.position.mover()
     if game.ending is none and is_computer(computer, mover) {
-      link =
-        preference.first_playable(preferred, game, edit list_solver) else solver.best_move(game)
+      link = preference.first_playable(preferred, game, edit solver) else solver.best_move(game)
       game.play(link) catch refusal { panic("the computer's move was refused: {refusal.reason}") }
       say("{mover.title} colors {links.name(link)}.")
       continue
@@ -43,18 +40,14 @@ pub fn play(take game: Game, computer: Computer, preferred: [Link], style: Style
     say("\n{display.board(game, style)}")
     if game.ending is some(ending) { say(display.announcement(game.rules, ending)) }
     if computer is :both { return }
-    match ask(edit game, edit solver, edit input, computer, style) {
-      :moved => {}
-      :took_back => list_solver = Solver.new(game.rules, :whole_game)  // `ask` renewed the other.
-      :left => {
-        if game.ending is none { say("The game wasn't finished.") }
-        return
-      }
+    if ask(edit game, edit solver, edit input, computer, style) is :left {
+      if game.ending is none { say("The game wasn't finished.") }
+      return
     }
   }
 }
 
-type Turn = moved | took_back | left
+type Turn = changed | left
 
 // Asks until the person makes a move that's allowed, takes some back, quits or ends the input.
 fn ask(
@@ -79,7 +72,7 @@ fn ask(
         // Layers that were chosen for a later position would make an earlier one slow to search.
         solver = Solver.new(game.rules, :whole_game)
         say("Took back {taken.map(link => links.name(link)).join(" ")}.")
-        return :took_back
+        return :changed
       }
 
       say("There's no such move to take back.")
@@ -96,7 +89,7 @@ fn ask(
         continue
       }
 
-      return :moved
+      return :changed
     } else {
       say(instructions)
     }
