@@ -1233,6 +1233,21 @@ test "a bad list is refused, whoever plays" with scenarios {
   })
 }
 
+const one_list_only = "avoid: --prefer was given more than once: give one list, such as CD,BE,AF\n"
+
+test "a second list is refused" with scenarios {
+  arguments = each(
+    "-p CD -p BE AB",
+    "-c neither --prefer=CD AB -p CD",
+    "-p '' -p CD",
+    "-p CC -p BE",
+    "-p CD -p AH",
+  )
+  with_tool(() => {
+    expect run_command("play {arguments}") == CommandResult { exit_code: 2, stderr: one_list_only }
+  })
+}
+
 test "only play takes a list, and its help shows it" with scenarios {
   with_tool(() => {
     refused = run_command("{each("solve", "review")} --prefer AB")
