@@ -1248,6 +1248,32 @@ test "a second list is refused" with scenarios {
   })
 }
 
+// Nobody can lose here, so a computer that plays both colors colors its whole list, in order.
+test "however links are given to --prefer, they're all followed or there's an error" (seed: u64)
+    with scenarios {
+  var rng = random.new(seed), given = links.list(links.among(5)).map(link => links.name(link))
+  rng.shuffle(edit given)
+  given.truncate(1 + rng.below(given.size))
+  lists = given.chunks(1 + rng.below(given.size)).list()
+  var arguments: List<Text> = ["-c both", "-d 5", "-f AB,AC,AD,BC,BD,CD"], at = 0
+  for list in lists {
+    spelling = ["-p ", "-p", "--prefer ", "--prefer="][rng.below(4)]
+    separator = [",", " ", ", ", ",,"][rng.below(4)]
+    at += rng.below(arguments.size - at + 1)
+    arguments.insert(at, "{spelling}'{list.join(separator)}'")
+    at += 1
+  }
+
+  with_tool(() => {
+    if lists.size == 1 {
+      expect links_offered(arguments.join(" "), "").first_items(given.size) == given
+    } else {
+      expect run_command("play {arguments.join(" ")}")
+        == CommandResult { exit_code: 2, stderr: one_list_only }
+    }
+  })
+}
+
 test "only play takes a list, and its help shows it" with scenarios {
   with_tool(() => {
     refused = run_command("{each("solve", "review")} --prefer AB")
