@@ -23,6 +23,7 @@ None.
 12. Without `--prefer`, a game goes exactly as it would if the option didn't exist.
 13. With the same dots and figure, the same position always gets the same link, as a hint, as the
     computer's own move and as `solve`'s best move.
+14. No link that's given to `--prefer` is dropped from the list without an error.
 
 ## Other rules
 - If the links run out and nobody has completed the figure, it's a draw.
@@ -37,6 +38,8 @@ None.
   over is considered again on each later turn, and nothing is printed about the list.
 - The list is refused if it's empty, or has a word that isn't a link, a link that isn't on the board
   or a link twice, even with `--computer neither`. It may have links that the starting moves color.
+- A second `--prefer` is refused before either list is read, even with the same links or with
+  `--computer neither`. Any other option that's given twice keeps its last value.
 - The list doesn't affect verdicts or reviews, except through the moves that are played.
 - A link can be typed in either order and either case. In `play`, a bad move is asked for again.
   The words `hint`, `undo`, `review` and `quit` work in either case, and a line can be any length.

@@ -123,6 +123,13 @@ const separators = ascii_set(", ")
 // Reads one or more links, as in "AB,BC,CA", and keeps their order. A link that's listed twice is
 // refused, since it's probably a slip for another one.
 pub fn parse_list(text: Str) -> List<Link>? {
+  // No word is passed over.
+  claim if result is some(listed) {
+    every word in text.split_in(separators) {
+      word.is_empty() or (parse(word) is some(link) and listed.has(link))
+    }
+  }
+
   var listed = List<Link>()
   for word in text.split_in(separators) {
     if word.is_empty() { continue }

@@ -35,7 +35,7 @@ data Solve {
 data Play {
   computer: Computer = :blue,  // which color the computer plays
   // links for the computer to try in order, as in CD,BE,AF; it still plays perfectly
-  prefer: Text?,
+  prefer: List<Text>,
 }
 
 Solve is cli.Cli { every_move as "-e --every-move" }
@@ -66,8 +66,18 @@ fn set_up(options: Options, moves: [Text]) -> Game {
   game
 }
 
-fn preferred_links(list: Text?, dots: Dots) -> List<Link> {
-  text = list else return []
+// `lists` has each use of the option. If it weren't a List, std/cli would keep only the last.
+fn preferred_links(lists: [Text], dots: Dots) -> List<Link> {
+  // No list is left out, or cut short.
+  claim if succeeds {
+    every list in lists { links.parse_list(list) == result }
+  }
+
+  if lists.size > 1 {
+    fail BadSetup { message: "--prefer was given more than once: give one list, such as CD,BE,AF" }
+  }
+
+  text = lists.first() else return []
   preferred = links.parse_list(text)
     else fail BadSetup { message: "--prefer has to be different links, such as CD,BE,AF" }
   if preferred.first_where(link => not links.has(links.among(dots), link)) is some(stray) {
@@ -86,7 +96,10 @@ fn figure_list() -> Text {
 fn run() {
   options = cli.parse<Options>("avoid", Env.args().map(word => word[..])) catch stop {
     if stop.reason is not :help { fail stop }
-    return io.write_stdout(stop.help.map(line => "{line}\n").join(""))
+
+    // std/cli says this of every option that's a List. Only --prefer is, and a repeat is refused.
+    help = stop.help.map(line => "{line}\n").join("").replace(" (can be repeated)", "")
+    return io.write_stdout(help)
   }
 
   style: Style = if terminal.palette(:output) is :plain | :no_color { :plain } else { :colored }

@@ -1274,11 +1274,109 @@ test "however links are given to --prefer, they're all followed or there's an er
   })
 }
 
+test "another option that's given twice keeps its last value" with scenarios {
+  with_tool(() => {
+    expect run_command("play -d 4 -d 5 -f path -f claw -c red -c both -p DE")
+      == run_command("play -d 5 -f claw -c both -p DE")
+  })
+}
+
+test "a link after the list is a starting move" with scenarios {
+  expected = """
+    Avoid the triangle (AB AC BC) on 6 dots.
+    With perfect play, Blue wins.
+    Type a link such as AB, or hint, undo, review or quit.
+    Blue colors CD.
+
+       A  B  C  D  E  F
+    A     .  .  .  .  .
+    B  .     .  .  r  .
+    C  .  .     b  .  .
+    D  .  .  b     .  .
+    E  .  r  .  .     .
+    F  .  .  .  .  .
+
+    Red's move: The game wasn't finished.
+
+    """
+  with_tool(() => {
+    expect run_command("play -p CD BE", input: "quit\n") == CommandResult { stdout: expected }
+  })
+}
+
+test "a list in quotes can have spaces" with scenarios {
+  expected = """
+    Avoid the triangle (AB AC BC) on 6 dots.
+    With perfect play, Blue wins.
+    Type a link such as AB, or hint, undo, review or quit.
+
+       A  B  C  D  E  F
+    A     .  .  .  .  .
+    B  .     .  .  .  .
+    C  .  .     .  .  .
+    D  .  .  .     .  .
+    E  .  .  .  .     .
+    F  .  .  .  .  .
+
+    Red's move: Blue colors CD.
+
+       A  B  C  D  E  F
+    A     r  .  .  .  .
+    B  r     .  .  .  .
+    C  .  .     b  .  .
+    D  .  .  b     .  .
+    E  .  .  .  .     .
+    F  .  .  .  .  .
+
+    Red's move: Blue colors AE.
+
+       A  B  C  D  E  F
+    A     r  r  .  b  .
+    B  r     .  .  .  .
+    C  r  .     b  .  .
+    D  .  .  b     .  .
+    E  b  .  .  .     .
+    F  .  .  .  .  .
+
+    Red's move: The game wasn't finished.
+
+    """
+  with_tool(() => {
+    expect run_command("play -p 'CD DE AE'", input: "AB\nAC\nquit\n")
+      == CommandResult { stdout: expected }
+  })
+}
+
+test "a computer that's lost passes over a listed link that completes the figure" with scenarios {
+  expected = """
+    Avoid the triangle (AB AC BC) on 6 dots.
+    With perfect play, Blue wins.
+    Type a link such as AB, or hint, undo, review or quit.
+    Red colors EF.
+
+       A  B  C  D  E  F
+    A     r  r  b  .  .
+    B  r     .  .  .  .
+    C  r  .     b  .  .
+    D  b  .  b     .  .
+    E  .  .  .  .     r
+    F  .  .  .  .  r
+
+    Blue's move: The game wasn't finished.
+
+    """
+  with_tool(() => {
+    expect run_command("play -c red -p BC,EF AB CD AC AD", input: "quit\n")
+      == CommandResult { stdout: expected }
+  })
+}
+
 test "only play takes a list, and its help shows it" with scenarios {
   with_tool(() => {
     refused = run_command("{each("solve", "review")} --prefer AB")
     expect refused.exit_code == 2 and refused.stdout == "" and refused.stderr.contains("--prefer")
-    expect run_command("play --help").stdout.contains("-p, --prefer LINKS")
+    help = run_command("play --help").stdout
+    expect help.contains("-p, --prefer LINKS") and not help.contains("repeat")
   })
 }
 
