@@ -38,12 +38,32 @@ expect_quick_review EG,CE,BC,AB,CG,AG,DG,EF,FH \
 
 # With the layers that were solved for move 12, this hint would take 4 s and not 0.1 s.
 printf 'undo 1\nhint\n' \
-  | timeout 2 "$program" --dots 8 --figure tetrahedron play AB CD EF GH AC BD EG FH AE BF CG DH \
+  | timeout 1 "$program" --dots 8 --figure tetrahedron play AB CD EF GH AC BD EG FH AE BF CG DH \
   | grep 'Try AB' || { echo "the hint after an undo was wrong, or too slow"; exit 1; }
 
 # Trying a list needs new layers after a long undo too.
 printf 'undo 1\n' \
-  | timeout 2 "$program" --dots 8 --figure tetrahedron play --computer red --prefer CE,BH \
+  | timeout 1 "$program" --dots 8 --figure tetrahedron play --computer red --prefer CE,BH \
     AB CD EF GH AC BD EG FH AE BF CG DH \
   | grep -A 1 'Took back' | grep 'Red colors CE' \
   || { echo "the listed move after an undo was wrong, or too slow"; exit 1; }
+
+# A whole game takes under a second, so each move does, and each is the link that `solve` names.
+expect_chosen_links() {
+  game=$(timeout 1 "$program" --dots 8 --figure "$1" play --computer both) \
+    || { echo "$1: the game failed, or was too slow"; exit 1; }
+  moves=
+  for link in $(echo "$game" | sed -n 's/.* colors \(..\)\./\1/p'); do
+    for command in solve 'solve --every-move'; do
+      "$program" --dots 8 --figure "$1" $command $moves | grep -qx "A best move: $link" \
+        || { echo "$1: after$moves, '$command' doesn't name $link"; exit 1; }
+    done
+    moves="$moves $link"
+  done
+  echo "$1:$moves"
+}
+
+# The last had the longest wait in 3,400 random sessions.
+for figure in square hexagon bowtie tetrahedron AB,AC,AD,EF,GH FH,DG,AF,GH,AC,AB,BH,EF,CD,AG; do
+  expect_chosen_links "$figure"
+done

@@ -57,6 +57,11 @@ printf 'undo 1\nhint\n' \
   | "$PROGRAM" --dots 8 --figure tetrahedron play AB CD EF GH AC BD EG FH AE BF CG DH > out
 expect_text "Red's move: Try AB. With perfect play, it's a draw."
 
+# On the largest board too, a move that's tried again gets the reply that `solve` names.
+reply=$("$PROGRAM" --dots 8 --figure square solve AC | sed -n 's/^A best move: //p')
+printf 'hint\nAC\nundo\nAC\n' | "$PROGRAM" --dots 8 --figure square play > out
+[ "$(grep -c "Blue colors $reply\." out)" -eq 2 ]
+
 # With every link on its list, the computer still leaves a review nothing to remark on.
 "$PROGRAM" --dots 8 --figure square play --computer both --prefer "$full_game" > played
 "$PROGRAM" --dots 8 --figure square review $(sed -n 's/.* colors \(..\)\./\1/p' played) > out
