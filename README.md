@@ -70,6 +70,12 @@ In `play`, you can type these in place of a link. All but `hint` still work when
 | `undo N` | Take back move N, as the review numbers it, and all later ones |
 | `quit` | Stop |
 
+With given dots and a given figure, each position has one chosen link. It's the hint, it's what the
+computer colors when it chooses for itself, and it's what `solve` names as "A best move", with or
+without `--every-move`. It doesn't depend on the order of the moves, who made them or whether they
+were starting moves, nor on any list, hint, review or undo. So a game that you rehearse is the game
+that the class meets. A position with its dots renamed needn't get the renamed link.
+
 To have a class meet one line of play, give `play` a list with `--prefer` or `-p`. On each of its
 turns, the computer goes down the list from the start, and colors the first link that it can play.
 If there's none, it chooses for itself. It silently passes over a link that:
@@ -81,10 +87,15 @@ So check your line with `avoid review` first. The computer won't make a move tha
 slip, or with links that were still safe. With `--computer both`, both colors use the one list. It
 never limits a person's moves, and hints don't follow it.
 
+Give all of the links in one list, since a second `--prefer` is refused. A list with spaces needs
+quotes, as in `-p "CD BE"`. Without them, `-p CD BE` is a list of one link and a starting move.
+
 ## How it works
 A position is two edge masks. Its key is those masks under a canonical labeling, which
 src/labeling.stet finds by refining the dots into classes and breaking ties, in about 90 ns.
-src/solver.stet searches the game, and keeps what it learns in a table by key.
+src/solver.stet searches the game, and keeps what it learns in a table by key. It tries the moves in
+an order that src/ordering.stet works out from the position alone, and the chosen link is the first
+that the computer can play.
 
 While more than 15 links are free, it doesn't search to the end. It first solves the endgame
 backward from the full board, on all cores, and then searches only the few moves that lead there.
@@ -103,11 +114,12 @@ backward from the full board, on all cores, and then searches only the few moves
 | solving the other named figures, except the tetrahedron | 10 to 20 ms | up to 17 MB |
 | solving a drawn game, such as the tetrahedron or AB,BC,CA,CD,DE,EF,FG,BH | 35 to 45 ms | up to 19 MB |
 | a whole game of the hexagon or the tetrahedron | 25 to 40 ms | up to 36 MB |
-| a whole game with all 28 links in `--prefer`, over 250 random lists and figures | 100 ms typically, 320 ms at most | up to 66 MB |
+| a whole game with all 28 links in `--prefer`, over 250 random lists and figures | 100 ms typically, 270 ms at most | up to 39 MB |
 | reviewing a whole game, over 1,600 random games and figures | 65 ms typically, 270 ms at most | up to 38 MB |
 
 It takes about 2.5 times as long on one core, and likewise with only AVX2. Use `stet build`, since a
-development build has no vector code and is far slower.
+development build has no vector code and is far slower. In 3,400 random sessions on eight dots, the
+longest wait for a move or a hint was 100 ms.
 
 ## How sure it is
 src/naming.stet says what a renaming is, and src/perfect.stet what perfect play is. The claims are
@@ -125,26 +137,29 @@ return, so they don't rule out a crash or a hang.
   the turn passes. A refused move changes nothing.
 - A word is read as a link exactly when it's that link's two letters, and a link is printed as
   those. Putting links in order for printing neither drops one nor brings in another.
+- If a `--prefer` list is accepted, every link in it is on the list that's read.
 - The computer chooses a free link, and completes the figure only if every free link would. That goes
   for a link from a `--prefer` list too.
 - Taking back move N succeeds exactly when there is one, and leaves the very game that the earlier
   moves make. `undo` alone goes back to just before a person's latest move, and is refused only if
-  there's none. The computer may then choose a different move than it did before.
+  there's none.
 - A review or a refused undo never changes the game.
 
 **Proved on up to six dots,** where the solver searches to the end and uses no layers:
 - The solver's verdicts are those of perfect play, and the move that it chooses never gives up a win
   or a draw. That also holds on a larger board, if the solver is only asked about positions with at
   most 15 free links.
+- With the same dots and figure, the solver always chooses the same link in the same position,
+  however that was reached and whatever it was asked before. That it's still the same when the figure
+  is drawn with other letters is only tested.
 - A review has each move in order, with the verdict of perfect play. It finds a slip exactly when
   the move gives up a win or a draw, and lists just the moves that would have kept it. If a player
   who was already lost completes the figure, it lists just the links that were still safe.
 - The link taken from a `--prefer` list is the first that the computer can play: one that's free,
   keeps any win or draw, and doesn't complete the figure while another link is safe. If there's no
-  such link, none is taken. So what's taken depends only on the list and the position. That isn't so
-  of hints, or of the moves that the computer chooses for itself.
+  such link, none is taken. So what's taken depends only on the list and the position.
 
-**On seven and eight dots, those three rules are proved only if the layers were solved correctly.**
+**On seven and eight dots, those four rules are proved only if the layers were solved correctly.**
 The proof covers the table, the searches, finding a position's place in a layer, and which of the
 kept layers answers a question. It takes three things on trust:
 - The bit that's stored and read for each position is right. So sheet.stet, packing.stet,
@@ -168,12 +183,14 @@ wording and counting a review's slips.
 - Reviews are compared with a plain search in random games on up to five dots, and from 15 free
   links on in three games on seven and eight. Random sessions with undos and reviews, on three to
   five dots, are compared with a plain list of the moves that stand, with and without `--prefer`.
-- Reading a `--prefer` list, and using it only for the computer's moves, are only tested. Its choice
-  is compared with a plain search in random endgames, and in two positions with 17 free links. On
-  seven and eight dots, a list can change which of the equally good moves is hinted or chosen later
-  (see REVIEWS.md).
-- slow/ gives two seconds each to two of the slowest reviews found, and to a hint and a listed move
-  after a long undo.
+- In random sessions on five to seven dots, with lists, starting moves, reviews and undos, each hint
+  and each of the computer's own moves is compared with `solve`'s. So is one reply on eight dots, and
+  in slow/, every move of six games there.
+- Finding each `--prefer` on the command line, keeping the list's order, and using it only for the
+  computer's moves are only tested. Its choice is compared with a plain search in random endgames,
+  and in two positions with 17 free links.
+- slow/ gives two seconds each to two of the slowest reviews found. It gives one second each to those
+  six games, and to a hint and a listed move after a long undo.
 - slow/ compares the solver with a plain search in every position of the named figures and two wider
   ones on seven dots, and of the triangle, path and claw on eight. It also has the winners that a
   search to the end gave for 14 figures on eight.
