@@ -1,11 +1,24 @@
 // These tests run the real main on a simulated machine.
 import random
 import server/scenarios { CommandResult, run_command }
+import ./links { DotCount }
 import ./minimax { Minimax }
-import ./samples { link_named, links_named, random_opening, random_rules, replay, rules_for }
+import ./samples {
+  link_named, links_named, random_opening, random_rules, replay, rules_for, shuffled_links, spelled,
+}
 import ./solver { Verdict }
 
 fn with_tool(scene: fn()) { scenarios.run(main, autostart: false, scene) }
+
+fn options(dots: DotCount, figure: Str) -> Text { "-d {dots} -f '{figure}'" }
+
+// It gives the figure by its links, even if it has a name.
+fn options_for(rules: Rules) -> Text { options(rules.dots, links.names(rules.figure.shape)) }
+
+// An empty list is given by leaving the option out.
+fn prefer_option(preferred: [Link]) -> Text {
+  if preferred.is_empty() { "" } else { "-p '{spelled(preferred)}'" }
+}
 
 fn line_starting(output: Str, start: Str) -> Text {
   output.lines().first_where(line => line.starts_with(start)) else panic("no such line")
@@ -180,8 +193,8 @@ test "the computer plays the colors that it's given" with scenarios {
 // The person types every link in a random order, so some are refused.
 test "the computer wins at Sim, and shows a triangle that the person colored" (seed: u64)
     with scenarios {
-  var rng = random.new(seed), typed = links.list(links.among(6)).map(link => links.name(link))
-  rng.shuffle(edit typed)
+  var rng = random.new(seed)
+  typed = shuffled_links(6, edit rng).map(link => links.name(link))
   with_tool(() => {
     output = until_last_question(run_command("play", input: typed.join("\n")).stdout)
     last_line = output.lines().last() else panic("nothing was printed")
@@ -201,7 +214,7 @@ test "the computer wins at Sim, and shows a triangle that the person colored" (s
 fn midgame(figure: Str, edit rng: random.Rng) -> (Game, Text) {
   rules = rules_for(7, figure)
   moves = random_opening(rules, 16, edit rng)
-  (replay(rules, moves), "-d 7 -f {figure} {moves.map(link => links.name(link)).join(" ")}")
+  (replay(rules, moves), "{options(7, figure)} {spelled(moves)}")
 }
 
 test "the printed verdict of every move is a plain search's" with scenarios {
@@ -279,19 +292,17 @@ fn expect_true_ending(output: Str, game: Game) {
 
 // The people ask for a hint before each try, and try every link in a random order.
 fn expect_true_game(rules: Rules, computer: Computer, edit rng: random.Rng) -> Game {
-  var game = Game.new(rules), plain = Minimax { rules }, moves = List<Text>()
-  var tries = links.list(links.among(rules.dots))
-  rng.shuffle(edit tries)
-  options = "-d {rules.dots} -f '{links.names(rules.figure.shape)}'"
+  var game = Game.new(rules), plain = Minimax { rules }
+  var tries = shuffled_links(rules.dots, edit rng)
   input = tries.map(link => "hint\n{links.name(link)}\n").join("")
-  printed = run_command("play -c {computer} {options}", input: input).stdout
+  printed = run_command("play -c {computer} {options_for(rules)}", input: input).stdout
   output = if computer is :both { printed } else { until_last_question(printed) }
   expect output.lines()[1] == in_words(plain.verdict(game.position))
 
   for line in output.lines() {
     (mover, verdict) = (game.position.mover(), plain.verdict(game.position))
     is_computers_turn = computer is :both or computer.name == mover.name
-    var move: links.Link? = none
+    var move: Link? = none
     match line.words().list() {
       [.., color, "colors", word] => {
         expect is_computers_turn and color.lower_ascii() == mover.name
@@ -307,14 +318,11 @@ fn expect_true_game(rules: Rules, computer: Computer, edit rng: random.Rng) -> G
       else => {}
     }
 
-    if move is some(link) and not links.has(game.position.colored(), link) {
-      game.play(link)
-      moves.push(links.name(link))
-    }
+    if move is some(link) and not links.has(game.position.colored(), link) { game.play(link) }
   }
 
   expect_true_ending(output, game)
-  expect_true_ending(run_command("solve {options} {moves.join(" ")}").stdout, game)
+  expect_true_ending(run_command("solve {options_for(rules)} {spelled(game.moves)}").stdout, game)
   game
 }
 
@@ -342,10 +350,8 @@ test "solve prints a plain search's verdicts for either player" (size: u8, seed:
   rules = random_rules(3 + size % 4, edit rng)
   moves = random_opening(rules, 1 + rng.below(9), edit rng)
   game = replay(rules, moves)
-  options = "-d {rules.dots} -f '{links.names(rules.figure.shape)}'"
   with_tool(() => {
-    output =
-      run_command("solve -e {options} {moves.map(link => links.name(link)).join(" ")}").stdout
+    output = run_command("solve -e {options_for(rules)} {spelled(moves)}").stdout
     var plain = Minimax { rules }, expected = Map<Text, links.Links>()
     (mover, verdict) = (game.position.mover(), plain.verdict(game.position))
     expect output.contains("\n{mover.title} to move. {in_words(verdict)}\n")
@@ -783,8 +789,6 @@ fn expect_next(edit rest: Text, expected: Str) {
   rest = Text(rest[expected.size..])
 }
 
-fn spelled(moves: [links.Link]) -> Text { moves.map(link => links.name(link)).join(" ") }
-
 fn question_in(game: Game) -> Text {
   if game.ending is none { "{game.position.mover().title}'s move: " } else { last_question }
 }
@@ -793,10 +797,10 @@ fn question_in(game: Game) -> Text {
 // verdict, and to be the list's if that has one.
 fn expect_next_turn(
   edit rest: Text,
-  edit moves: List<links.Link>,
+  edit moves: List<Link>,
   rules: Rules,
   computer: Computer,
-  preferred: [links.Link],
+  preferred: [Link],
 ) {
   var game = replay(rules, moves), plain = Minimax { rules }
   if game.ending is none and game.position.mover().name == computer.name {
@@ -826,13 +830,11 @@ fn expect_modeled_game(size: u8, side: u8, seed: u64, has_list: Bool) {
     typed.push([link, link, link, "undo", "undo {rng.below(12)}", "review"][rng.below(6)])
   }
 
-  var preferred = links.list(links.among(rules.dots))
-  rng.shuffle(edit preferred)
+  var preferred = shuffled_links(rules.dots, edit rng)
   preferred.truncate(if has_list { 1 + rng.below(preferred.size) } else { 0 })
-  play = if has_list { "play -p '{spelled(preferred)}'" } else { "play" }
-  options = "-d {rules.dots} -f '{links.names(rules.figure.shape)}'"
+  arguments = "{prefer_option(preferred)} -c {computer} {options_for(rules)} {spelled(moves)}"
   with_tool(() => {
-    output = run_command("{play} -c {computer} {options} {spelled(moves)}", input: typed.join("\n"))
+    output = run_command("play {arguments}", input: typed.join("\n"))
     introduction = if replay(rules, moves).ending is none { "or quit.\n" } else { "dots.\n" }
     var rest = Text(output.stdout.cut_text(introduction).1 else panic("{output.stdout}"))
     expect_next_turn(edit rest, edit moves, rules, computer, preferred)
@@ -840,7 +842,7 @@ fn expect_modeled_game(size: u8, side: u8, seed: u64, has_list: Bool) {
       game = replay(rules, moves)
       expect_next(edit rest, question_in(game))
       if line == "review" {
-        expect_next(edit rest, run_command("review {options} {spelled(moves)}").stdout)
+        expect_next(edit rest, run_command("review {options_for(rules)} {spelled(moves)}").stdout)
       } else if line.starts_with("undo") {
         numbers = List.filled_by(moves.size, index => index + 1)
         chosen = numbers.last_where(number => {
@@ -885,8 +887,8 @@ test "with a list, each of the computer's moves depends only on the moves that s
 // On six dots, the computer often has several equally good moves.
 test "reviews and refused undos don't even change the computer's choices" (seed: u64)
     with scenarios {
-  var rng = random.new(seed), typed = links.list(links.among(6)).map(link => links.name(link))
-  rng.shuffle(edit typed)
+  var rng = random.new(seed)
+  typed = shuffled_links(6, edit rng).map(link => links.name(link))
   with_tool(() => {
     replies = ["\n", "\nreview\nundo 16\n"].map(between => {
       output = run_command("play", input: typed.join(between)).stdout
@@ -1251,8 +1253,8 @@ test "a second list is refused" with scenarios {
 // Nobody can lose here, so a computer that plays both colors colors its whole list, in order.
 test "however links are given to --prefer, they're all followed or there's an error" (seed: u64)
     with scenarios {
-  var rng = random.new(seed), given = links.list(links.among(5)).map(link => links.name(link))
-  rng.shuffle(edit given)
+  var rng = random.new(seed)
+  var given = shuffled_links(5, edit rng).map(link => links.name(link))
   given.truncate(1 + rng.below(given.size))
   lists = given.chunks(1 + rng.below(given.size)).list()
   var arguments: List<Text> = ["-c both", "-d 5", "-f AB,AC,AD,BC,BD,CD"], at = 0
@@ -1396,11 +1398,11 @@ test "a list can't make the computer give up a win or a draw, or lose before it 
 
 // The same moves are typed with no list, so only trying the list could make the hints differ.
 test "hints don't follow the list" (seed: u64) with scenarios {
-  var rng = random.new(seed), preferred = links.list(links.among(6))
-  rng.shuffle(edit preferred)
+  var rng = random.new(seed)
+  preferred = shuffled_links(6, edit rng)
   opening = spelled(random_opening(rules_for(6, "triangle"), 14, edit rng))
   with_tool(() => {
-    listed = run_command("play -p '{spelled(preferred)}' {opening}", input: "hint\n").stdout
+    listed = run_command("play {prefer_option(preferred)} {opening}", input: "hint\n").stdout
     reply = line_starting(listed, "Blue colors ").trim_prefix("Blue colors ")[..2]
     typed = run_command("play -c neither {opening}", input: "{reply}\nhint\n").stdout
     expect line_starting(listed, "Red's move: Try") == line_starting(typed, "Red's move: Try")
@@ -1526,17 +1528,12 @@ fn expect_solves_link(word: Str, game: Game, edit rng: random.Rng) {
     List.filled_by(game.moves.size, at => if at % 2 == 0 { red[at / 2] } else { blue[at / 2] })
   drawing = links.names(rng.choice(game.rules.copies) else panic("the figure fits"))
   command = ["solve", "solve -e"][rng.below(2)]
-  output = run_command("{command} -d {game.rules.dots} -f '{drawing}' {spelled(moves)}").stdout
+  output = run_command("{command} {options(game.rules.dots, drawing)} {spelled(moves)}").stdout
   expect line_starting(output, "A best move: ") == "A best move: {word}"
 }
 
 // Follows what `play` printed between two questions, and checks each link that it chose itself.
-fn expect_chosen_links(
-  answer: Str,
-  edit game: Game,
-  preferred: [links.Link],
-  edit rng: random.Rng,
-) {
+fn expect_chosen_links(answer: Str, edit game: Game, preferred: [Link], edit rng: random.Rng) {
   for line in answer.lines() {
     match line.words().list() {
       ["Took", "back", ..] => {
@@ -1562,9 +1559,8 @@ test "whatever came before, each hint and each of the computer's own moves is so
   set_time_limit(120s)
   var rng = random.new(seed)
   rules = random_rules(5 + size % 3, edit rng)
-  var preferred = links.list(links.among(rules.dots))
+  var preferred = shuffled_links(rules.dots, edit rng)
   link_count = preferred.size
-  rng.shuffle(edit preferred)
   preferred.truncate(rng.below(5))
   start = random_opening(rules, link_count - rng.below(6), edit rng)
   typed = List.filled_by(10, _ => {
@@ -1572,10 +1568,9 @@ test "whatever came before, each hint and each of the computer's own moves is so
     [link, link, link, "hint", "hint", "undo", "undo {rng.below(6)}", "review"][rng.below(8)]
   })
 
-  play = if preferred.is_empty() { "play" } else { "play -p '{spelled(preferred)}'" }
-  options = "-c {computer} -d {rules.dots} -f '{links.names(rules.figure.shape)}'"
+  arguments = "{prefer_option(preferred)} -c {computer} {options_for(rules)} {spelled(start)}"
   with_tool(() => {
-    played = run_command("{play} {options} {spelled(start)}", input: typed.join("\n"))
+    played = run_command("play {arguments}", input: typed.join("\n"))
     expect played.exit_code == 0
     var game = replay(rules, start)
     output = played.stdout.replace(last_question, "move: ")

@@ -13,6 +13,15 @@ pub fn links_named(text: Str) -> Links {
   set
 }
 
+// Names the links in the order given.
+pub fn spelled(moves: [Link]) -> Text { moves.map(link => links.name(link)).join(" ") }
+
+pub fn shuffled_links(dots: DotCount, edit rng: random.Rng) -> List<Link> {
+  var all = links.list(links.among(dots))
+  rng.shuffle(edit all)
+  all
+}
+
 pub fn rules_for(dots: DotCount, figure_text: Str) -> Rules {
   figure = Figure.parse(figure_text) else panic("not a figure")
   Rules.of(dots, figure) else panic("the figure doesn't fit")
@@ -32,8 +41,7 @@ pub fn random_rules(dots: DotCount, edit rng: random.Rng) -> Rules {
     if Rules.of(dots, figure) is some(rules) { return rules }
   }
 
-  var all = links.list(links.among(dots))
-  rng.shuffle(edit all)
+  all = shuffled_links(dots, edit rng)
   most = rng.choice([6, dots + 1, all.size.ceil_div(2), all.size]) else panic("there are four")
   rules_for(dots, all.first_items(1 + rng.below(most)).map(link => links.name(link)).join(","))
 }

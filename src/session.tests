@@ -1,10 +1,9 @@
-import ./samples { game_after }
+import ./samples { game_after, spelled }
 
 // Returns the moves that were taken back.
 fn undone(moves: Str, computer: Computer, digits: Str?) -> Text? {
   var game = game_after(6, "triangle", moves)
-  taken = try undo(edit game, computer, digits?.bytes)
-  taken.map(link => links.name(link)).join(" ")
+  spelled(try undo(edit game, computer, digits?.bytes))
 }
 
 test undone {
