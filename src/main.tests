@@ -3,6 +3,7 @@ import random
 import server/scenarios { CommandResult, run_command }
 import ./links { DotCount }
 import ./minimax { Minimax }
+import ./position { Player }
 import ./samples {
   link_named, links_named, random_opening, random_rules, replay, rules_for, shuffled_links, spelled,
 }
@@ -22,6 +23,29 @@ fn prefer_option(preferred: [Link]) -> Text {
 
 fn line_starting(output: Str, start: Str) -> Text {
   output.lines().first_where(line => line.starts_with(start)) else panic("no such line")
+}
+
+// What a line of `play`'s output says about links.
+type Event = computer_move(Player, Link) | hint(Link) | took_back(List<Link>)
+
+// The line may begin with a question, since the answer that was typed isn't in the output.
+fn event_in(line: Str) -> Event? {
+  sentence = line.trim_suffix(".")
+  for player in Player.all {
+    if sentence.cut_text("{player.title} colors ").1 is some(word) {
+      return :computer_move(player, link_named(word))
+    }
+  }
+
+  if sentence.cut_text("Try ").1 is some(rest) { return :hint(link_named(rest.cut('.').0)) }
+  taken = try sentence.cut_text("Took back ").1
+  :took_back(taken.words().map(word => link_named(word)))
+}
+
+fn events_in(output: Str) -> List<Event> { output.lines().filter_map(line => event_in(line)) }
+
+fn computer_moves_in(output: Str) -> List<Link> {
+  events_in(output).filter_map(event => if event is :computer_move(_, link) { link } else { none })
 }
 
 const last_question = "Undo, review or quit: "
@@ -205,7 +229,7 @@ test "the computer wins at Sim, and shows a triangle that the person colored" (s
       row = output.lines().last_where(line => line.starts_with("{shown[..1]} "))
         else panic("no such row")
       expect row[2 + 3 * Int(shown[1] - 'A')..].starts_with("[r]")
-      expect not output.contains("Blue colors {shown}")
+      expect not computer_moves_in(output).has(link_named(shown))
     }
   })
 }
@@ -243,9 +267,8 @@ test "each move that the computer prints keeps a plain search's verdict" with sc
   with_tool(() => {
     var game = copy start, plain = Minimax { rules: start.rules }
     output = run_command("play -c both {arguments}").stdout
-    for line in output.lines() {
-      [_, "colors", word] = line.words().list() else continue
-      game.play(link_named(word[..2]))
+    for link in computer_moves_in(output) {
+      game.play(link)
       expect plain.verdict(game.position) == plain.verdict(start.position)
     }
 
@@ -303,16 +326,16 @@ fn expect_true_game(rules: Rules, computer: Computer, edit rng: random.Rng) -> G
     (mover, verdict) = (game.position.mover(), plain.verdict(game.position))
     is_computers_turn = computer is :both or computer.name == mover.name
     var move: Link? = none
-    match line.words().list() {
-      [.., color, "colors", word] => {
-        expect is_computers_turn and color.lower_ascii() == mover.name
-        expect plain.verdict(game.position.after(link_named(word[..2]))) == verdict
-        move = link_named(word[..2])
+    match event_in(line) {
+      some(:computer_move(player, link)) => {
+        expect is_computers_turn and player == mover
+        expect plain.verdict(game.position.after(link)) == verdict
+        move = link
       }
-      [whose, "move:", "Try", word, ..] => {
-        expect not is_computers_turn and whose.lower_ascii() == "{mover.name}'s"
-        expect plain.verdict(game.position.after(link_named(word[..2]))) == verdict
-        expect line.ends_with(in_words(verdict))
+      some(:hint(link)) => {
+        expect not is_computers_turn
+        expect line == "{question_in(game)}Try {links.name(link)}. {in_words(verdict)}"
+        expect plain.verdict(game.position.after(link)) == verdict
         move = tries.remove(0)
       }
       else => {}
@@ -804,9 +827,8 @@ fn expect_next_turn(
 ) {
   var game = replay(rules, moves), plain = Minimax { rules }
   if game.ending is none and game.position.mover().name == computer.name {
-    expect_next(edit rest, "{game.position.mover().title} colors ")
-    link = link_named(rest[..2])
-    expect_next(edit rest, "{links.name(link)}.\n")
+    some(:computer_move(_, link)) = event_in(rest.cut('\n').0) else panic("no move: {rest}")
+    expect_next(edit rest, "{game.position.mover().title} colors {links.name(link)}.\n")
     expect plain.verdict(game.position.after(link)) == plain.verdict(game.position)
     if plain.preferred_move(game, preferred) is some(listed) { expect link == listed }
     game.play(link)
@@ -891,8 +913,7 @@ test "reviews and refused undos don't even change the computer's choices" (seed:
   typed = shuffled_links(6, edit rng).map(link => links.name(link))
   with_tool(() => {
     replies = ["\n", "\nreview\nundo 16\n"].map(between => {
-      output = run_command("play", input: typed.join(between)).stdout
-      output.lines().filter_map(line => line.cut_text(" colors ").1).join(" ")
+      computer_moves_in(run_command("play", input: typed.join(between)).stdout)
     })
 
     expect not replies[0].is_empty() and replies[0] == replies[1]
@@ -1268,7 +1289,8 @@ test "however links are given to --prefer, they're all followed or there's an er
 
   with_tool(() => {
     if lists.size == 1 {
-      expect links_offered(arguments.join(" "), "").first_items(given.size) == given
+      played = computer_moves_in(run_command("play {arguments.join(" ")}").stdout)
+      expect spelled(played.first_items(given.size)) == given.join(" ")
     } else {
       expect run_command("play {arguments.join(" ")}")
         == CommandResult { exit_code: 2, stderr: one_list_only }
@@ -1382,17 +1404,16 @@ test "only play takes a list, and its help shows it" with scenarios {
   })
 }
 
-fn first_reply(arguments: Str) -> Text {
-  output = run_command("play {arguments}").stdout
-  output.lines().first_where(line => line.contains(" colors ")) else panic("{output}")
-}
-
 test "a list can't make the computer give up a win or a draw, or lose before it has to"
     with scenarios {
+  (arguments, player, reply) = each(
+    ("-p BC,EF,CF AB CD AC", Player.blue, "CF"),
+    ("-d 4 -p BD AB CD AC", Player.blue, "AD"),
+    ("-c red -p BC,EF AB CD AC AD", Player.red, "EF"),
+  )
   with_tool(() => {
-    expect first_reply("-p BC,EF,CF AB CD AC") == "Blue colors CF."
-    expect first_reply("-d 4 -p BD AB CD AC") == "Blue colors AD."
-    expect first_reply("-c red -p BC,EF AB CD AC AD") == "Red colors EF."
+    expect events_in(run_command("play {arguments}").stdout).first()
+      == :computer_move(player, link_named(reply))
   })
 }
 
@@ -1403,8 +1424,8 @@ test "hints don't follow the list" (seed: u64) with scenarios {
   opening = spelled(random_opening(rules_for(6, "triangle"), 14, edit rng))
   with_tool(() => {
     listed = run_command("play {prefer_option(preferred)} {opening}", input: "hint\n").stdout
-    reply = line_starting(listed, "Blue colors ").trim_prefix("Blue colors ")[..2]
-    typed = run_command("play -c neither {opening}", input: "{reply}\nhint\n").stdout
+    [:computer_move(:blue, reply), ..] = events_in(listed) else panic("no reply: {listed}")
+    typed = run_command("play -c neither {opening}", input: "{links.name(reply)}\nhint\n").stdout
     expect line_starting(listed, "Red's move: Try") == line_starting(typed, "Red's move: Try")
   })
 }
@@ -1431,29 +1452,23 @@ test "a link that was passed over is played once it keeps the win" with scenario
   })
 }
 
-// The computer's moves and the hints, in the order that they were printed.
-fn links_offered(arguments: Str, input: Str) -> List<Text> {
-  run_command("play {arguments}", input: input).stdout.lines().filter_map(line => {
-    rest = try (line.cut_text(" colors ").1 else line.cut_text(" Try ").1)
-    Text(rest[..2])
-  })
-}
-
 // The list has just the links that the computer would have played anyway.
 test "a list doesn't change the move or the hint that comes after it" with scenarios {
   (figure, input) = each(("triangle", "BE\nCE\nDF\n"), ("square", "CG\nhint\n"))
   with_tool(() => {
-    offered = links_offered("-d 7 -f {figure} -c red", input)
-    expect offered.size == input.lines().size + 1
-    listed = offered[..offered.size - 1].join(",")
-    expect links_offered("-d 7 -f {figure} -c red -p {listed}", input) == offered
+    play = "play {options(7, figure)} -c red"
+    output = run_command(play, input: input).stdout
+    events = events_in(output)
+    expect events.size == input.lines().size + 1
+    listed = computer_moves_in(output).first_items(events.size - 1)
+    expect events_in(run_command("{play} {prefer_option(listed)}", input: input).stdout) == events
   })
 }
 
 test "a move that's tried again after an undo gets the same reply" with scenarios {
   with_tool(() => {
-    [first, second] =
-      links_offered("-d 7 -f square", "AC\nundo\nAC\n") else panic("not two replies")
+    output = run_command("play -d 7 -f square", input: "AC\nundo\nAC\n").stdout
+    [first, second] = computer_moves_in(output) else panic("not two replies")
     expect first == second
   })
 }
@@ -1520,7 +1535,7 @@ test "a hint and a reply are repeated after an undo" with scenarios {
 
 // Asks `solve` about the position, with each player's moves in another order, and the figure drawn
 // with other letters.
-fn expect_solves_link(word: Str, game: Game, edit rng: random.Rng) {
+fn expect_solves_link(link: Link, game: Game, edit rng: random.Rng) {
   var red = links.list(game.position.red), blue = links.list(game.position.blue)
   rng.shuffle(edit red)
   rng.shuffle(edit blue)
@@ -1529,24 +1544,19 @@ fn expect_solves_link(word: Str, game: Game, edit rng: random.Rng) {
   drawing = links.names(rng.choice(game.rules.copies) else panic("the figure fits"))
   command = ["solve", "solve -e"][rng.below(2)]
   output = run_command("{command} {options(game.rules.dots, drawing)} {spelled(moves)}").stdout
-  expect line_starting(output, "A best move: ") == "A best move: {word}"
+  expect line_starting(output, "A best move: ") == "A best move: {links.name(link)}"
 }
 
 // Follows what `play` printed between two questions, and checks each link that it chose itself.
 fn expect_chosen_links(answer: Str, edit game: Game, preferred: [Link], edit rng: random.Rng) {
-  for line in answer.lines() {
-    match line.words().list() {
-      ["Took", "back", ..] => {
-        kept = game.moves.size - (line.words().count() - 2)
-        game = replay(game.rules, game.moves[..kept])
-      }
-      ["Try", word, ..] => expect_solves_link(word[..2], game, edit rng)
-      [_, "colors", word] => {
-        link = link_named(word[..2])
-        if not preferred.has(link) { expect_solves_link(word[..2], game, edit rng) }
+  for event in events_in(answer) {
+    match event {
+      :took_back(taken) => game = replay(game.rules, game.moves[..game.moves.size - taken.size])
+      :hint(link) => expect_solves_link(link, game, edit rng)
+      :computer_move(_, link) => {
+        if not preferred.has(link) { expect_solves_link(link, game, edit rng) }
         game.play(link)
       }
-      else => {}
     }
   }
 }
