@@ -1,110 +1,28 @@
 // These tests run the real main on a simulated machine.
 import random
 import server/scenarios { CommandResult, run_command }
-import ./links { DotCount }
+import ./links { DotCount, Links }
 import ./minimax { Minimax }
 import ./position { Player }
 import ./samples {
-  link_named, links_named, random_opening, random_rules, replay, rules_for, shuffled_links, spelled,
+  link_named, links_named, random_game, random_opening, random_rules, replay, rules_for,
+  shuffled_links, spelled,
 }
-import ./solver { Verdict }
+import ./commands/transcript {
+  computer_moves_in, event_in, events_in, in_words, last_question, line_starting, question_in,
+  until_last_question,
+}
 
-fn with_tool(scene: fn()) { scenarios.run(main, autostart: false, scene) }
+pub fn with_tool(scene: fn()) { scenarios.run(main, autostart: false, scene) }
 
-fn options(dots: DotCount, figure: Str) -> Text { "-d {dots} -f '{figure}'" }
+pub fn options(dots: DotCount, figure: Str) -> Text { "-d {dots} -f '{figure}'" }
 
 // It gives the figure by its links, even if it has a name.
-fn options_for(rules: Rules) -> Text { options(rules.dots, links.names(rules.figure.shape)) }
+pub fn options_for(rules: Rules) -> Text { options(rules.dots, links.names(rules.figure.shape)) }
 
 // An empty list is given by leaving the option out.
 fn prefer_option(preferred: [Link]) -> Text {
   if preferred.is_empty() { "" } else { "-p '{spelled(preferred)}'" }
-}
-
-fn line_starting(output: Str, start: Str) -> Text {
-  output.lines().first_where(line => line.starts_with(start)) else panic("no such line")
-}
-
-// What a line of `play`'s output says about links.
-type Event = computer_move(Player, Link) | hint(Link) | took_back(List<Link>)
-
-// The line may begin with a question, since the answer that was typed isn't in the output.
-fn event_in(line: Str) -> Event? {
-  sentence = line.trim_suffix(".")
-  for player in Player.all {
-    if sentence.cut_text("{player.title} colors ").1 is some(word) {
-      return :computer_move(player, link_named(word))
-    }
-  }
-
-  if sentence.cut_text("Try ").1 is some(rest) { return :hint(link_named(rest.cut('.').0)) }
-  taken = try sentence.cut_text("Took back ").1
-  :took_back(taken.words().map(word => link_named(word)))
-}
-
-fn events_in(output: Str) -> List<Event> { output.lines().filter_map(line => event_in(line)) }
-
-fn computer_moves_in(output: Str) -> List<Link> {
-  events_in(output).filter_map(event => if event is :computer_move(_, link) { link } else { none })
-}
-
-const last_question = "Undo, review or quit: "
-
-// Returns what came before the game's last question. Any input that was left may only repeat it.
-fn until_last_question(output: Str) -> Text {
-  (game, some(rest)) = output.cut_text(last_question) else panic("it didn't ask: {output}")
-  expect rest.replace(last_question, "") == "\n"
-  game
-}
-
-test "it reports the winner" with scenarios {
-  with_tool(() => {
-    expect run_command("solve").stdout.contains("Red to move. With perfect play, Blue wins.\n")
-    expect run_command("solve --dots 5 AB").stdout
-      .contains("Blue to move. With perfect play, it's a draw.\n")
-    expect run_command("-d 4 -f AB,BC solve").stdout
-      .starts_with("Avoid the figure (AB BC) on 4 dots.\n")
-  })
-}
-
-test "it can give every move's verdict" with scenarios {
-  with_tool(() => {
-    // BC completes Red's triangle. After BD, Blue's last link is BC, which completes nothing.
-    expect run_command("solve -e -d 4 AB AD AC CD").stdout
-      .contains("A best move: BD\nMoves that draw: BD\nMoves that lose: BC\nPositions")
-
-    // Blue has two links of the triangle BCD. If Red takes AD, Blue has to complete it.
-    expect run_command("solve -e -d 4 AB BC AC CD").stdout
-      .contains("A best move: AD\nMoves that win: AD\nMoves that draw: BD\nPositions")
-  })
-}
-
-test "a lost game shows the completed figure" with scenarios {
-  expected = """
-    Avoid the triangle (AB AC BC) on 4 dots.
-
-       A  B  C  D
-    A     b  b  .
-    B  b    [r][r]
-    C  b [r]   [r]
-    D  . [r][r]
-
-    Key: 00000030000034
-    Red completed the triangle BC BD CD and loses. Blue wins.
-
-    """
-  with_tool(() => {
-    expect run_command("solve -d 4 BC AB CD AC db") == CommandResult { stdout: expected }
-  })
-}
-
-test "the key is the same under other names, and differs for another position" with scenarios {
-  with_tool(() => {
-    keys = ["AB BC CD", "FE AF AC", "AB CD BC"].map(
-      moves => line_starting(run_command("solve {moves}").stdout, "Key")
-    )
-    expect keys[0] == keys[1] and keys[0] != keys[2]
-  })
 }
 
 test "it lists the named figures" with scenarios {
@@ -235,29 +153,10 @@ test "the computer wins at Sim, and shows a triangle that the person colored" (s
 }
 
 // Returns a game with 16 free links, so that it needs a layer, and the arguments that set it up.
-fn midgame(figure: Str, edit rng: random.Rng) -> (Game, Text) {
+pub fn midgame(figure: Str, edit rng: random.Rng) -> (Game, Text) {
   rules = rules_for(7, figure)
   moves = random_opening(rules, 16, edit rng)
   (replay(rules, moves), "{options(7, figure)} {spelled(moves)}")
-}
-
-test "the printed verdict of every move is a plain search's" with scenarios {
-  set_time_limit(120s)
-  var rng = random.new(4)
-  (game, arguments) = midgame(each("triangle", "diamond"), edit rng)
-  with_tool(() => {
-    var plain = Minimax { rules: game.rules }
-    output = run_command("solve -e {arguments}").stdout
-    for link in links.list(game.rules.free_links(game.position)) {
-      outcome = match plain.verdict(game.position.after(link)) {
-        :win_for(:blue) => "win"
-        :win_for(:red) => "lose"
-        :draw => "draw"
-      }
-
-      expect line_starting(output, "Moves that {outcome}").contains(links.name(link))
-    }
-  })
 }
 
 test "each move that the computer prints keeps a plain search's verdict" with scenarios {
@@ -276,17 +175,11 @@ test "each move that the computer prints keeps a plain search's verdict" with sc
   })
 }
 
-table in_words(verdict: Verdict) -> Str {
-  :win_for(:red)  => "With perfect play, Red wins."
-  :win_for(:blue) => "With perfect play, Blue wins."
-  :draw           => "With perfect play, it's a draw."
-}
-
 // The last grid shows every link's color, and the last line tells how the game really ended.
 fn expect_true_ending(output: Str, game: Game) {
   (lines, figure) = (output.lines(), game.rules.figure.name)
   last_line = lines.last() else panic("nothing was printed")
-  var shown: links.Links = 0
+  var shown: Links = 0
   if game.ending is some(:loss(loser, _)) {
     (lost, won) = if loser is :red { ("Red", "Blue") } else { ("Blue", "Red") }
     named = last_line.strip_prefix("{lost} completed the {figure} ")
@@ -364,38 +257,6 @@ test "all that's printed is true when Blue completes the figure" with scenarios 
   with_tool(() => {
     games = List.filled_by(10, _ => expect_true_game(rules_for(5, "AB,BC,CD"), :red, edit rng))
     expect games.any(game => game.ending is some(:loss(:blue, _)))
-  })
-}
-
-test "solve prints a plain search's verdicts for either player" (size: u8, seed: u64)
-    with scenarios {
-  var rng = random.new(seed)
-  rules = random_rules(3 + size % 4, edit rng)
-  moves = random_opening(rules, 1 + rng.below(9), edit rng)
-  game = replay(rules, moves)
-  with_tool(() => {
-    output = run_command("solve -e {options_for(rules)} {spelled(moves)}").stdout
-    var plain = Minimax { rules }, expected = Map<Text, links.Links>()
-    (mover, verdict) = (game.position.mover(), plain.verdict(game.position))
-    expect output.contains("\n{mover.title} to move. {in_words(verdict)}\n")
-    best = link_named(line_starting(output, "A best move: ").trim_prefix("A best move: "))
-    expect plain.verdict(game.position.after(best)) == verdict
-
-    for link in links.list(rules.free_links(game.position)) {
-      outcome = match plain.verdict(game.position.after(link)) {
-        :win_for(winner) => if winner == mover { "win" } else { "lose" }
-        :draw => "draw"
-      }
-
-      expected.get_or_insert("Moves that {outcome}", 0) |= links.only(link)
-    }
-
-    listed = output.lines().filter(line => line.starts_with("Moves that ")).map(line => {
-      (heading, names) = line.cut(':')
-      (Text(heading), links_named(names else panic("no colon")))
-    })
-
-    expect listed.size == expected.size and Map.of_pairs(listed) == expected
   })
 }
 
@@ -812,10 +673,6 @@ fn expect_next(edit rest: Text, expected: Str) {
   rest = Text(rest[expected.size..])
 }
 
-fn question_in(game: Game) -> Text {
-  if game.ending is none { "{game.position.mover().title}'s move: " } else { last_question }
-}
-
 // Reads any move of the computer's, and then the grid. The move has to keep a plain search's
 // verdict, and to be the list's if that has one.
 fn expect_next_turn(
@@ -846,7 +703,7 @@ fn expect_modeled_game(size: u8, side: u8, seed: u64, has_list: Bool) {
   var rng = random.new(seed), typed = List<Text>()
   rules = rules_for(3 + size % 3, links.names(random_rules(3 + size % 3, edit rng).figure.shape))
   computer = [Computer.red, :blue, :neither][side % 3]
-  var moves = copy samples.random_game(rules, edit rng).moves
+  var moves = copy random_game(rules, edit rng).moves
   for _ in 0..30 {
     link = links.name(rng.below(links.among(rules.dots).count_ones()))
     typed.push([link, link, link, "undo", "undo {rng.below(12)}", "review"][rng.below(6)])
