@@ -4,7 +4,6 @@ import random
 import server/scenarios { CommandResult, run_command }
 import ./links { DotCount }
 import ./samples { random_opening, replay, rules_for, spelled }
-import ./commands/transcript { line_starting }
 
 pub fn with_tool(scene: fn()) { scenarios.run(main, autostart: false, scene) }
 
@@ -26,9 +25,20 @@ pub fn midgame(figure: Str, edit rng: random.Rng) -> (Game, Text) {
 }
 
 test "it lists the named figures" with scenarios {
+  expected = """
+    triangle     AB BC CA           a loop of three links
+    square       AB BC CD DA        a loop of four links
+    pentagon     AB BC CD DE EA     a loop of five links
+    hexagon      AB BC CD DE EF FA  a loop of six links
+    path         AB BC CD           three links in a row
+    claw         AB AC AD           three links from one dot
+    diamond      AB BC CA BD CD     two triangles that share a link
+    bowtie       AB BC CA CD DE EC  two triangles that share a dot
+    tetrahedron  AB AC AD BC BD CD  four dots with all of their links
+
+    """
   with_tool(() => {
-    listed = run_command("figures").stdout
-    expect line_starting(listed, "square") == "square       AB BC CD DA        a loop of four links"
+    expect run_command("figures") == CommandResult { stdout: expected }
   })
 }
 
@@ -45,10 +55,27 @@ test "it prints the help of the command that was given" with scenarios {
   })
 }
 
+test "play's help lists its options" with scenarios {
+  expected = """
+    usage: avoid play [options] [MOVES...]
+    play a game, from the start or after some moves, and type hint, undo, undo N, review or quit
+      -d, --dots N         how many dots, from 2 to 8 (6 by default)
+      -f, --figure FIGURE  a figure's name, or its links, as in AB,BC,CD,DA (triangle by default)
+      -c, --computer NAME  which color the computer plays (one of red, blue, both, neither) (blue by default)
+      -p, --prefer LINKS   links for the computer to try in order, as in CD,BE,AF; it still plays perfectly
+      -h, --help
+
+    """
+  with_tool(() => {
+    expect run_command("play --help") == CommandResult { stdout: expected }
+  })
+}
+
 test "a game that can't be set up is refused" with scenarios {
   command = each("solve", "review")
   (arguments, message) = each(
     ("-d 3 -f square", "the square needs more than 3 dots"),
+    ("-d 4 -f bowtie", "the bowtie needs more than 4 dots"),
     (
       "-f circle",
       "--figure has to be a name that `avoid figures` lists, or different links such as AB,BC,CA",
@@ -87,9 +114,34 @@ test "links are in color on a terminal, unless NO_COLOR is set" with scenarios {
   })
 }
 
-test "another option that's given twice keeps its last value" with scenarios {
+test "an option other than --prefer that's given twice keeps its last value" with scenarios {
   with_tool(() => {
     expect run_command("play -d 4 -d 5 -f path -f claw -c red -c both -p DE")
       == run_command("play -d 5 -f claw -c both -p DE")
+  })
+}
+
+test "a review uses the last board and the last figure that are given" with scenarios {
+  expected = """
+    Avoid the figure (EF GH) on 5 dots.
+    With perfect play, Blue wins.
+    1. Red AB: Blue wins.
+    2. Blue AC: Red wins. A slip: CD CE DE would have won.
+    3. Red CD: Blue wins. A slip: BC would have won.
+
+       A  B  C  D  E
+    A    [r] b  .  .
+    B [r]    .  .  .
+    C  b  .    [r] .
+    D  .  . [r]    .
+    E  .  .  .  .
+
+    Red completed the figure AB CD and loses. Blue wins.
+    Slips: Red 1, Blue 1. The last was move 3.
+
+    """
+  with_tool(() => {
+    expect run_command("review -d 6 -d 5 -f square -f 'hg, FE' AB AC CD")
+      == CommandResult { stdout: expected }
   })
 }

@@ -49,6 +49,52 @@ test "a person can ask for a hint, make mistakes and finish a game" with scenari
   })
 }
 
+test "an odd line gets the instructions, or only the question once the game has ended"
+    with scenarios {
+  input = "\nHint\nAE\nba\nAA\nhint 1\nquit now\nundo1\n da \r\nBD\nHINT\nAD\nundo  2\nQuit\n"
+  expected = """
+    Avoid the triangle (AB AC BC) on 4 dots.
+    With perfect play, Red wins.
+    Type a link such as AB, or hint, undo, review or quit.
+
+       A  B  C  D
+    A     r  r  .
+    B  r     b  .
+    C  r  b     b
+    D  .  .  b
+
+    Red's move: Type a link such as AB, or hint, undo, review or quit.
+    Red's move: Try AD. With perfect play, Red wins.
+    Red's move: You can't color AE: that link isn't on this board.
+    Red's move: You can't color AB: that link is already colored.
+    Red's move: Type a link such as AB, or hint, undo, review or quit.
+    Red's move: Type a link such as AB, or hint, undo, review or quit.
+    Red's move: Type a link such as AB, or hint, undo, review or quit.
+    Red's move: Type a link such as AB, or hint, undo, review or quit.
+    Red's move:\u{20}
+       A  B  C  D
+    A     r  r  r
+    B  r     b  .
+    C  r  b     b
+    D  r  .  b
+
+    Blue's move:\u{20}
+       A  B  C  D
+    A     r  r  r
+    B  r    [b][b]
+    C  r [b]   [b]
+    D  r [b][b]
+
+    Blue completed the triangle BC BD CD and loses. Red wins.
+    Undo, review or quit: Undo, review or quit: Undo, review or quit: There's no such move to take back.
+    Undo, review or quit:\u{20}
+    """
+  with_tool(() => {
+    expect run_command("play -d 4 -c neither AB BC AC CD", input: input)
+      == CommandResult { stdout: expected }
+  })
+}
+
 test "quitting or ending the input announces no result" with scenarios {
   input = each("AB\nquit\nEF\n", "AB\n", "")
   with_tool(() => {

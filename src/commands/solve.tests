@@ -29,6 +29,58 @@ test "it can give every move's verdict" with scenarios {
   })
 }
 
+test "a position that needs no search leaves the table empty" with scenarios {
+  expected = """
+    Avoid the triangle (AB AC BC) on 4 dots.
+
+       A  B  C  D
+    A     r  r  .
+    B  r     b  .
+    C  r  b     b
+    D  .  .  b
+
+    Key: 00000030000018
+    Red to move. With perfect play, Red wins.
+    A best move: AD
+    Moves that win: AD
+    Moves that draw: BD
+    Positions in the table: 0
+
+    """
+  with_tool(() => {
+    expect run_command("solve -e -d 4 -f triangle AB BC AC CD")
+      == CommandResult { stdout: expected }
+  })
+}
+
+test "on eight dots, it finds the only winning move and counts its table" with scenarios {
+  expected = """
+    Avoid the square (AB AD BC CD) on 8 dots.
+
+       A  B  C  D  E  F  G  H
+    A     r  r  r  .  .  .  .
+    B  r     r  .  .  .  .  b
+    C  r  r     .  b  b  .  b
+    D  r  .  .     r  .  r  .
+    E  .  .  b  r     .  .  .
+    F  .  .  b  .  .     .  b
+    G  .  .  .  r  .  .     .
+    H  .  b  b  .  .  b  .
+
+    Key: 0000057414c008
+    Blue to move. With perfect play, Blue wins.
+    A best move: DH
+    Moves that win: DH
+    Moves that lose: AE AF AG AH BD BE BF BG CD CG DF EF EG EH FG GH
+    Positions in the table: 250
+
+    """
+  with_tool(() => {
+    expect run_command("solve -e -d 8 -f square DE FH DG CH AB CF AD BH AC CE BC")
+      == CommandResult { stdout: expected }
+  })
+}
+
 test "a lost game shows the completed figure" with scenarios {
   expected = """
     Avoid the triangle (AB AC BC) on 4 dots.
@@ -45,6 +97,28 @@ test "a lost game shows the completed figure" with scenarios {
     """
   with_tool(() => {
     expect run_command("solve -d 4 BC AB CD AC db") == CommandResult { stdout: expected }
+  })
+}
+
+test "a lost game has no moves to list" with scenarios {
+  expected = """
+    Avoid the square (AB AD BC CD) on 6 dots.
+
+       A  B  C  D  E  F
+    A    [r] r [r] b  .
+    B [r]   [r] .  b  .
+    C  r [r]   [r] b  .
+    D [r] . [r]    .  .
+    E  b  b  b  .     b
+    F  .  .  .  .  b
+
+    Key: 000004b0001834
+    Red completed the square AB AD BC CD and loses. Blue wins.
+
+    """
+  with_tool(() => {
+    expect run_command("solve -e -d 6 -f square AB AE BC BE AC CE CD EF AD")
+      == CommandResult { stdout: expected }
   })
 }
 
