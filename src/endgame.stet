@@ -15,7 +15,7 @@ import ./packing { Extent }
 import ./perfect
 import ./position { Position }
 import ./sheet { ItemCount, Items, Row, blank, min_items }
-import ./shuffle { Goals }
+import ./shuffle { Destinations }
 import ./verdicts { Goal }
 
 // Whether Red can force the goal, having just made a pattern. A sheet marks the sets of Blue's
@@ -176,8 +176,8 @@ inline fn as_items(set: Links, others: Links) -> Items {
 // What's the same for all the layers of one game.
 //
 // `span` has the links that sheets count as items. A small board has too few, so it's padded with
-// links that Blue would lose by coloring.
-pub type Endgame { board: Links, span: Links, copies: List<Links>, playable: List<List<Bool>> }
+// links that Blue would lose by coloring. `viable` says which patterns Red can have without losing.
+pub type Endgame { board: Links, span: Links, copies: List<Links>, viable: List<List<Bool>> }
 
 pub fn Endgame.new(rules: Rules) -> Endgame {
   board = links.among(rules.dots)
@@ -187,7 +187,7 @@ pub fn Endgame.new(rules: Rules) -> Endgame {
     board,
     span,
     copies: in_item_order(rules.copies),
-    playable: find_playable(rules, last_level),
+    viable: find_viable(rules, last_level),
   }
 }
 
@@ -195,54 +195,54 @@ pub fn Endgame.new(rules: Rules) -> Endgame {
 pub spec fn Endgame.is_right(self, rules: Rules) -> Bool {
   opaque
 
-  every level, flags in @playable {
-    every pattern, is_playable in flags {
+  every level, flags in @viable {
+    every pattern, is_viable in flags {
       red = pattern_at(level, pattern)
-      not links.is_within(red, links.among(rules.dots)) or is_playable != rules.has_figure(red)
+      not links.is_within(red, links.among(rules.dots)) or is_viable != rules.has_figure(red)
     }
   }
 }
 
 // Returns whether the pattern fits the board, and doesn't contain the figure.
-pub inline fn Endgame.is_playable(self, level: Int, pattern: Int) -> Bool {
+pub inline fn Endgame.is_viable(self, level: Int, pattern: Int) -> Bool {
   claim every rules: Rules {
     if @is_right(rules) and links.is_within(pattern_at(level, pattern), links.among(rules.dots)) {
       result != rules.has_figure(pattern_at(level, pattern))
     }
   }
 
-  @playable[level][pattern]
+  @viable[level][pattern]
 }
 
-fn find_playable(rules: Rules, last_level: Int) -> List<List<Bool>> {
+fn find_viable(rules: Rules, last_level: Int) -> List<List<Bool>> {
   (board, shape) = (links.among(rules.dots), rules.figure.shape)
-  var playable = List.filled_by(
+  var viable = List.filled_by(
     last_level + 1,
     level => atlas.patterns(level).map(pattern => links.is_within(pattern, board)),
   )
-  if shape.count_ones() > last_level { return playable }
+  if shape.count_ones() > last_level { return viable }
 
-  playable[shape.count_ones()][atlas.locate(Position { red: shape }).0] = false
+  viable[shape.count_ones()][atlas.locate(Position { red: shape }).0] = false
   for level in shape.count_ones()..last_level {
-    for pattern in 0..playable[level].size {
-      if playable[level][pattern] { continue }
-      for step in atlas.steps(level, pattern) { playable[level + 1][step.target()] = false }
+    for pattern in 0..viable[level].size {
+      if viable[level][pattern] { continue }
+      for step in atlas.steps(level, pattern) { viable[level + 1][step.target()] = false }
     }
   }
 
-  playable
+  viable
 }
 
 // After Red's last move, Blue gets all the other links.
 pub fn Endgame.last_layer(self, goal: Goal) -> Layer {
   claim result.goal == goal
 
-  level = @playable.size - 1
-  prospects = List.filled_by(@playable[level].size, pattern => {
-    if not @is_playable(level, pattern) { return Prospect.misses }
+  level = @viable.size - 1
+  prospects = List.filled_by(@viable[level].size, pattern => {
+    if not @is_viable(level, pattern) { return Prospect.misses }
     if goal is :at_least_a_draw { return Prospect.reaches }
     blue = @board & ~atlas.patterns(level)[pattern]
-    is_drawn = @is_playable(blue.count_ones(), atlas.locate(Position { red: blue }).0)
+    is_drawn = @is_viable(blue.count_ones(), atlas.locate(Position { red: blue }).0)
     if is_drawn { Prospect.misses } else { Prospect.reaches }
   })
 
@@ -253,7 +253,7 @@ fn Endgame.sheet_size(self, level: Int) -> Size { packing.slot_count(@span.count
 
 // Returns how many rows that level's layer takes.
 pub fn Endgame.layer_size(self, level: Int) -> Size {
-  @playable[level].count(is_playable => is_playable) * @sheet_size(level)
+  @viable[level].count(is_viable => is_viable) * @sheet_size(level)
 }
 
 const max_batches = 32
@@ -264,7 +264,7 @@ pub fn Endgame.layer_before(self, later: Layer, take space: List<Row> = []) -> L
 
   level = later.level - 1
   sheet_size = @sheet_size(level)
-  patterns = List.filled_by(@playable[level].size, n => n).filter(n => @is_playable(level, n))
+  patterns = List.filled_by(@viable[level].size, n => n).filter(n => @is_viable(level, n))
   space.grow_to(@layer_size(level), blank)
 
   batches = patterns.size.clamp(1, max_batches)
@@ -275,7 +275,7 @@ pub fn Endgame.layer_before(self, later: Layer, take space: List<Row> = []) -> L
     (n, edit sheets) => @solve_batch(patterns[firsts[n]..firsts[n + 1]], later, edit sheets),
   )
 
-  var prospects = List.filled(@playable[level].size, Prospect.misses)
+  var prospects = List.filled(@viable[level].size, Prospect.misses)
   for i, extent in extents.flatten() {
     prospects[patterns[i]] = match extent {
       :no_sets => :misses
@@ -326,12 +326,13 @@ simd fn Endgame.solve(
       :misses => {}
       :reaches => sure_moves |= links.only(link)
       :depends(start) => {
-        goals = @items_before(step, others, @span & ~atlas.patterns(later.level)[step.target()])
+        destinations =
+          @items_before(step, others, @span & ~atlas.patterns(later.level)[step.target()])
         half = desk.rows.size / 2
         shuffle.merge(
           later.sheet_at(start),
           level,
-          goals,
+          destinations,
           item_of(link, others),
           edit desk.rows,
           edit desk.spare[..half],
@@ -351,7 +352,7 @@ simd fn Endgame.solve(
 // have taken, each such set gets its mark from the sheet that one of those moves leads to.
 inline fn Endgame.inherits_blues_losses(self, level: Int, pattern: Int) -> Bool {
   @span == @board
-    and atlas.steps(level, pattern).count(step => @is_playable(level + 1, step.target())) > level
+    and atlas.steps(level, pattern).count(step => @is_viable(level + 1, step.target())) > level
 }
 
 // Lists the sets of items that Blue mustn't complete, on getting as many links as Red has.
@@ -385,17 +386,22 @@ inline fn list_avoiding(sets: [Items], avoided: Items, edit found: List<Items>) 
 }
 
 // Returns, for each item of the pattern that the step leads to, which item it was before.
-inline fn Endgame.items_before(self, step: Step, others: Links, later_others: Links) -> Goals {
+inline fn Endgame.items_before(
+  self,
+  step: Step,
+  others: Links,
+  later_others: Links,
+) -> Destinations {
   renaming = step.renaming()
-  var goals = [u8(0xff); 32]
+  var destinations = [u8(0xff); 32]
   links.for_each(others, link => {
     renamed = if links.has(@board, link) { Int(renaming[link]) } else { link }
-    goals[if links.has(later_others, renamed) { item_of(renamed, later_others) } else { 31 }] =
-      u8(item_of(link, others))
+    item = if links.has(later_others, renamed) { item_of(renamed, later_others) } else { 31 }
+    destinations[item] = u8(item_of(link, others))
   })
 
-  goals[31] = 0xff
-  goals
+  destinations[31] = 0xff
+  destinations
 }
 
 const every_link = links.among(max_dots)

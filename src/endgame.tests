@@ -55,11 +55,11 @@ fn cornered_positions(
 ) -> List<Position> {
   var positions = List<Position>()
   for pattern, red in atlas.patterns(level) {
-    if not endgame.is_playable(level, pattern) { continue }
+    if not endgame.is_viable(level, pattern) { continue }
     var free = links.list(endgame.board & ~red), blue: Links = 0
     rng.shuffle(edit free)
     safe =
-      free.filter(link => endgame.is_playable(level + 1, atlas.step(level, pattern, link).target()))
+      free.filter(link => endgame.is_viable(level + 1, atlas.step(level, pattern, link).target()))
     if safe.size > level { continue }
 
     wanted = safe + free.filter(link => not safe.has(link))
@@ -136,7 +136,7 @@ test "for any figure, each layer follows from the next" (size: u8, goal: Goal, s
   _ = expect_layers_follow(random_rules(6 + size % 2, edit rng), goal, edit rng)
 }
 
-test "a pattern is playable exactly when it fits the board and lacks the figure" (
+test "a pattern is viable exactly when it fits the board and lacks the figure" (
   dots: links.DotCount,
   seed: u64,
 ) {
@@ -144,11 +144,11 @@ test "a pattern is playable exactly when it fits the board and lacks the figure"
   var rng = random.new(seed)
   rules = random_rules(dots, edit rng)
   endgame = Endgame.new(rules)
-  for level in 0..endgame.playable.size {
+  for level in 0..endgame.viable.size {
     for _ in 0..20 {
       pattern = rng.below(atlas.patterns(level).size)
       red = atlas.patterns(level)[pattern]
-      expect endgame.is_playable(level, pattern)
+      expect endgame.is_viable(level, pattern)
         == (red <= links.among(dots) and not rules.copies.any(placed => placed & red == placed))
     }
   }
@@ -168,7 +168,7 @@ test "every step on seven and eight dots renumbers a sheet as it renames the lin
   dots = each(7, 8)
   endgame = Endgame.new(rules_for(dots, "AB"))
   var rng = random.new(1)
-  for level in dots - 2..endgame.playable.size - 2 {
+  for level in dots - 2..endgame.viable.size - 2 {
     items = endgame.span.count_ones() - level - 1
     packed = random_rows(packing.slot_count(items), 1, edit rng)
     for pattern, red in atlas.patterns(level) {

@@ -18,27 +18,27 @@ import ./position { Position }
 pub type Key = u64 where it >> (2 * max_links) == 0
 
 // A number for each dot.
-type Row = [u32; max_dots]
+type PerDot = [u32; max_dots]
 
 // For each pair of dots, 1 if their link is red and 0x100 if it is blue. So a sum of these has a
 // byte for each color.
-type Colors = [Row; max_dots]
+type Colors = [PerDot; max_dots]
 
 const either_color: u32 = 0x101
 const both_bytes: u32 = 0xffff
 
 // A dot's rank is the number of dots in earlier classes. So the dots of a class share a rank, and
 // once there are no ties, the ranks are the new names.
-const all_tied: Row = [0, 0, 0, 0, 0, 0, 0, 0]
-const by_name: Row = [0, 1, 2, 3, 4, 5, 6, 7]
+const all_tied: PerDot = [0, 0, 0, 0, 0, 0, 0, 0]
+const by_name: PerDot = [0, 1, 2, 3, 4, 5, 6, 7]
 
 // What `ranks_in_use` returns when there are no ties.
 const every_rank: u32 = 0xff
 
 // The link between each pair of dots. A dot is paired with itself by a bit that's never set.
-const link_numbers: [Row; max_dots] = number_links()
+const link_numbers: [PerDot; max_dots] = number_links()
 
-fn number_links() -> [Row; max_dots] {
+fn number_links() -> [PerDot; max_dots] {
   var numbers = [[u32(max_links); max_dots]; max_dots]
   for link in 0..max_links {
     (low, high) = links.ends(link)
@@ -103,7 +103,7 @@ pub simd fn key_and_names(position: Position) -> (Key, [u32; max_dots]) {
   (renamed(colors, ranks), ranks)
 }
 
-inline fn final_ranks(colors: Colors) -> Row {
+inline fn final_ranks(colors: Colors) -> PerDot {
   proved require is_coloring(colors)
   claim ranks_in_use(result) == every_rank
   claim is_smallest(colors, settled(colors), renamed(colors, result))
@@ -116,7 +116,7 @@ inline fn final_ranks(colors: Colors) -> Row {
 // Ranks the dots by their numbers of links. It also separates twins, which are dots that have the
 // same link to every other dot. Any order of twins gives the same key, and trying them all would
 // take 40,320 tries on an empty board.
-inline fn first_ranks(colors: Colors) -> Row {
+inline fn first_ranks(colors: Colors) -> PerDot {
   proved require is_coloring(colors)
   claim result == ranks_of(first_scores(colors))
 
@@ -144,7 +144,7 @@ inline fn first_ranks(colors: Colors) -> Row {
 }
 
 // Splits classes until none will split, and returns the ranks that are then in use.
-inline fn refine(colors: Colors, edit ranks: Row) -> u32 {
+inline fn refine(colors: Colors, edit ranks: PerDot) -> u32 {
   proved require is_coloring(colors) and is_ranking(ranks)
   claim is_ranking(ranks) and result == ranks_in_use(ranks)
   claim ranks == refined(colors, old ranks, 0) and total(ranks) >= total(old ranks)
@@ -172,7 +172,7 @@ inline fn refine(colors: Colors, edit ranks: Row) -> u32 {
 
 // Puts each dot of the first tied class ahead of the others, and returns the ranks that give the
 // smallest key.
-simd fn break_tie(colors: Colors, ranks: Row) -> Row {
+simd fn break_tie(colors: Colors, ranks: PerDot) -> PerDot {
   proved require is_coloring(colors) and is_ranking(ranks) and ranks_in_use(ranks) != every_rank
   claim ranks_in_use(result) == every_rank
   claim is_smallest(colors, ranks, renamed(colors, result))
@@ -234,7 +234,7 @@ inline fn colors_of(position: Position) -> Colors {
 // Counts each dot's links into each class, with a byte for each color. A class's count starts at
 // the bit that its rank names. A class of n dots has n bits before the next rank, so its count
 // always fits.
-inline fn links_by_class(colors: Colors, ranks: Row) -> Row {
+inline fn links_by_class(colors: Colors, ranks: PerDot) -> PerDot {
   claim every dot in 0..8 {
     result[dot] == class_counts(column(colors, dot), ranks, max_dots)
   }
@@ -253,7 +253,7 @@ inline fn links_by_class(colors: Colors, ranks: Row) -> Row {
 }
 
 // The lowest score comes first.
-inline fn ranks_of(scores: Row) -> Row {
+inline fn ranks_of(scores: PerDot) -> PerDot {
   claim every dot in 0..8 { result[dot] == count_below(scores, scores[dot]) }
   claim is_ranking(result) by { counts_are_ranking(scores, result) }
 
@@ -269,7 +269,7 @@ inline fn ranks_of(scores: Row) -> Row {
 }
 
 // Returns a bit for each rank that some dot has.
-inline fn ranks_in_use(ranks: Row) -> u32 {
+inline fn ranks_in_use(ranks: PerDot) -> u32 {
   var in_use: u32 = 0
   for dot in 0..max_dots { in_use |= u32(1) << Int(ranks[dot] & 7) }
   in_use
@@ -277,7 +277,7 @@ inline fn ranks_in_use(ranks: Row) -> u32 {
 
 // With no ties, each class is one dot, so a dot's counts are its neighbors under their new names.
 // Its links to the earlier ones are a run of bits in the new mask.
-inline fn renamed(colors: Colors, ranks: Row) -> Key {
+inline fn renamed(colors: Colors, ranks: PerDot) -> Key {
   claim red_of(result) == runs(links_by_class(colors, ranks), ranks, 0, max_dots)
   claim blue_of(result) == runs(links_by_class(colors, ranks), ranks, 8, max_dots)
 

@@ -276,7 +276,7 @@ fn Search.red_moves(self, spot: Spot) -> List<Move> {
     target = atlas.step(spot.level, spot.pattern, link).target()
     proof links.changes_one(safe, link)
     proof if @is_at(spot, :red) { target_is_same(self, spot, link) }
-    if @endgame.is_playable(spot.level + 1, target) { safe |= links.only(link) }
+    if @endgame.is_viable(spot.level + 1, target) { safe |= links.only(link) }
   })
 
   moves_among(safe)

@@ -1,14 +1,14 @@
 import ./samples { game_after, links_named }
 
-fn preferred(moves: Str, choices: Str) -> Text {
+fn tried_first(moves: Str, choices: Str) -> Text {
   game = game_after(6, "triangle", moves)
   links.name(cheapest(links_named(choices), costs(Outlook.of(game.rules, game.position))))
 }
 
 test "a link that makes no other unsafe is tried first" {
-  expect preferred("AB EF", "AC BD CD") == "CD"
+  expect tried_first("AB EF", "AC BD CD") == "CD"
 }
 
 test "a link that the opponent can't use is kept for later" {
-  expect preferred("AB CD EF CE", "DE DF") == "DF"
+  expect tried_first("AB CD EF CE", "DE DF") == "DF"
 }

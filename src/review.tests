@@ -24,7 +24,8 @@ test last_remark {
   6, "triangle", "AB CD AC AD BC" => :still_safe(links_named("AE AF BD BE BF CE CF DE DF EF"))
 }
 
-// The ticket's words, with a plain search for the verdicts.
+// A slip turns its player's win into a draw or a loss, or their draw into a loss. A player who is
+// already lost is only told of safe links that they passed up. A plain search gives the verdicts.
 fn plainly_judged(game: Game, link: Link, edit plain: Minimax) -> Judged {
   (position, mover) = (game.position, game.position.mover())
   before = plain.verdict(position)

@@ -10,7 +10,7 @@ import ./packing
 import ./sheet { ItemCount, Row, blank, both, either, full, row_by, row_items, without }
 
 // For each place, the place that its item has to reach. It's padded to a whole vector.
-pub type Goals = [u8; 32]
+pub type Destinations = [u8; 32]
 
 // A bit for each place.
 type Places = u32
@@ -21,14 +21,14 @@ const byte_places: Places = 0b11_1111_0000
 
 // `bound` has two masks of places: those whose items are bound for bit places, and above that those
 // bound for row places.
-type Progress { goals: Goals, bound: u64, row_places: Places }
+type Progress { destinations: Destinations, bound: u64, row_places: Places }
 
-// Adds a packed sheet's marks to `rows`, where its item i is called goals[i]. `rows` has one item
-// more, `extra`, which none of those sets has. It overwrites `spare`.
+// Adds a packed sheet's marks to `rows`, where its item i is called destinations[i]. `rows` has
+// one item more, `extra`, which none of those sets has. It overwrites `spare`.
 pub simd fn merge(
   packed: [Row],
   size: Int,
-  goals: Goals,
+  destinations: Destinations,
   extra: Int,
   edit rows: [Row],
   edit spare: [Row],
@@ -40,7 +40,7 @@ pub simd fn merge(
 
   items: ItemCount = spare.size.trailing_zeros() + row_items
   slots = packing.slots(items)
-  var progress = Progress.new(goals, items, extra)
+  var progress = Progress.new(destinations, items, extra)
   if progress.is_ready_for_bits()
       and not progress.are_bits_done()
       and progress.is_one_pass_from_bytes() {
@@ -66,18 +66,18 @@ pub simd fn merge(
 // Planning. Each plan updates the progress, as if its pass had been made.
 
 // If the extra item's place is within the row, the last item fills it until the end.
-inline fn Progress.new(given: Goals, items: ItemCount, extra: Int) -> Progress {
+inline fn Progress.new(given: Destinations, items: ItemCount, extra: Int) -> Progress {
   last = u8(items)
   stand_in = if extra < row_items { u8(extra) } else { last }
-  var goals = [u8(0); 32]
+  var destinations = [u8(0); 32]
   for place in 0..32 {
-    goals[place] = if given[place] == last { stand_in } else { given[place] }
+    destinations[place] = if given[place] == last { stand_in } else { given[place] }
   }
 
-  for_bits = masks.bitmask_x32(place => goals[place] < first_byte_place)
-  for_rows = masks.bitmask_x32(place => goals[place] >= row_items)
+  for_bits = masks.bitmask_x32(place => destinations[place] < first_byte_place)
+  for_rows = masks.bitmask_x32(place => destinations[place] >= row_items)
   Progress {
-    goals,
+    destinations,
     bound: u64(for_bits) | (u64(for_rows) << 32),
     row_places: u32(sheet.row_count(items) - 1) << row_items,
   }
@@ -95,11 +95,14 @@ inline fn Progress.is_ready_for_bits(self) -> Bool { @for_bits() & byte_places =
 inline fn Progress.is_one_pass_from_bytes(self) -> Bool { @strays().count_ones() <= 3 }
 
 inline fn Progress.are_bits_done(self) -> Bool {
-  (@goals[0] == 0) & (@goals[1] == 1) & (@goals[2] == 2) & (@goals[3] == 3)
+  (@destinations[0] == 0)
+    & (@destinations[1] == 1)
+    & (@destinations[2] == 2)
+    & (@destinations[3] == 3)
 }
 
 inline fn Progress.swap(edit self, a: Lane32, b: Lane32) {
-  @goals.swap(a, b)
+  @destinations.swap(a, b)
   differing = ((@bound >> a) ^ (@bound >> b)) & 0x1_0000_0001
   @bound ^= (differing << a) | (differing << b)
 }
@@ -174,7 +177,7 @@ inline fn Progress.plan_bit_trades(edit self) -> BitTrades {
   var holders = [u32(0); 4], remaining = @for_bits()
   for _ in 0..4 {
     holder = remaining.trailing_zeros()
-    holders[Int(@goals[holder])] = u32(1) << holder
+    holders[Int(@destinations[holder])] = u32(1) << holder
     remaining &= remaining - 1
   }
 
@@ -182,7 +185,7 @@ inline fn Progress.plan_bit_trades(edit self) -> BitTrades {
   others = ~@for_bits()
   for place in 0..4 {
     row = pick(unused, holders[place], others)
-    is_traded = @goals[place] != u8(place)
+    is_traded = @destinations[place] != u8(place)
     strides |= stride(place, row)
     places |= u32(Int(is_traded)) << place
     @swap(place, if is_traded { row } else { place })
@@ -196,8 +199,8 @@ inline fn Progress.plan_bit_trades(edit self) -> BitTrades {
 inline fn Progress.last_order(self) -> Row {
   var order = [u8(0); 64]
   for i in 0..6 {
-    goal = Int(@goals[first_byte_place + i])
-    order = either(order, both([u8(1) << i; 64], sheet.having_one[goal]))
+    destination = Int(@destinations[first_byte_place + i])
+    order = either(order, both([u8(1) << i; 64], sheet.having_one[destination]))
   }
 
   order
@@ -317,14 +320,15 @@ inline fn deliver(rows: [Row], trades: ByteTrades, progress: Progress, store: fn
   for i in 0..3 {
     strides |= stride(
       i,
-      progress.goals[row_items + offset(trades.strides, 1 << i).trailing_zeros()],
+      progress.destinations[row_items + offset(trades.strides, 1 << i).trailing_zeros()],
     )
   }
 
   // Counting up to the next group flips its bits up to the lowest that's then set.
   var flips = [u16(0); 16], flipped: u16 = 0
   for bit in 0..rows.size.trailing_zeros() {
-    flipped |= u16(~(varying >> bit) & 1) << (Int(progress.goals[row_items + bit]) - row_items)
+    flipped |= u16(~(varying >> bit) & 1)
+      << (Int(progress.destinations[row_items + bit]) - row_items)
     flips[bit] = flipped
   }
 

@@ -2,17 +2,17 @@ import random
 import ./marks { has_mark, random_rows, random_set }
 import ./sheet { Items, min_items }
 
-// `order` has each item's goal, and then the extra item.
+// `order` has each item's destination, and then the extra item.
 fn expect_merge(order: [Int], edit rng: random.Rng) {
   items: ItemCount = order.size - 1
   (extra, size) = (order[items], 1 + rng.below(items))
-  var goals = [u8(0xff); 32]
-  for item in 0..items { goals[item] = u8(order[item]) }
+  var destinations = [u8(0xff); 32]
+  for item in 0..items { destinations[item] = u8(order[item]) }
 
   packed = random_rows(packing.slot_count(items), 1, edit rng)
   before = random_rows(2 * sheet.row_count(items), 1, edit rng)
   var rows = copy before, spare = List.filled(sheet.row_count(items), sheet.full)
-  merge(packed, size, goals, extra, edit rows, edit spare)
+  merge(packed, size, destinations, extra, edit rows, edit spare)
 
   for _ in 0..200 {
     set = random_set(items + 1, size, edit rng)

@@ -21,7 +21,7 @@ spec fn shows(colors: Colors, position: Position) -> Bool {
   }
 }
 
-spec fn column(colors: Colors, dot: Dot) -> Row {
+spec fn column(colors: Colors, dot: Dot) -> PerDot {
   opaque
 
   claim every other in 0..max_dots { result[other] == colors[other][dot] }
@@ -29,10 +29,12 @@ spec fn column(colors: Colors, dot: Dot) -> Row {
   naming.per_dot(colors, row => row[dot])
 }
 
-spec fn shifted(own: Row, ranks: Row, other: Dot) -> u32 { own[other] <<% Int(ranks[other] & 7) }
+spec fn shifted(own: PerDot, ranks: PerDot, other: Dot) -> u32 {
+  own[other] <<% Int(ranks[other] & 7)
+}
 
 // Counts the links to the dots before `end`.
-spec fn class_counts(own: Row, ranks: Row, end: Int) -> u32 {
+spec fn class_counts(own: PerDot, ranks: PerDot, end: Int) -> u32 {
   require 0 <= end <= max_dots
 
   if end == 0 {
@@ -44,7 +46,7 @@ spec fn class_counts(own: Row, ranks: Row, end: Int) -> u32 {
 
 spec fn below(score: u32, limit: u32) -> Int { Int(i32.wrap(score) < i32.wrap(limit)) }
 
-spec fn count_below(scores: Row, limit: u32) -> Int {
+spec fn count_below(scores: PerDot, limit: u32) -> Int {
   opaque
 
   below(scores[0], limit)
@@ -57,7 +59,7 @@ spec fn count_below(scores: Row, limit: u32) -> Int {
     + below(scores[7], limit)
 }
 
-spec fn is_ranking(ranks: Row) -> Bool {
+spec fn is_ranking(ranks: PerDot) -> Bool {
   opaque
 
   every dot in 0..8 {
@@ -65,13 +67,13 @@ spec fn is_ranking(ranks: Row) -> Bool {
   }
 }
 
-proof fn counts_keep_order(scores: Row, a: Dot, b: Dot) {
+proof fn counts_keep_order(scores: PerDot, a: Dot, b: Dot) {
   claim 0 <= count_below(scores, scores[a]) < 8
   claim below(scores[a], scores[b])
     == Int(count_below(scores, scores[a]) < count_below(scores, scores[b]))
 }
 
-proof fn counts_are_ranking(scores: Row, ranks: Row) {
+proof fn counts_are_ranking(scores: PerDot, ranks: PerDot) {
   require every dot in 0..8 { ranks[dot] == count_below(scores, scores[dot]) }
   claim is_ranking(ranks)
 
@@ -82,9 +84,9 @@ proof fn counts_are_ranking(scores: Row, ranks: Row) {
   }
 }
 
-spec fn first_tie(ranks: Row) -> Int { (~ranks_in_use(ranks)).trailing_zeros() - 1 }
+spec fn first_tie(ranks: PerDot) -> Int { (~ranks_in_use(ranks)).trailing_zeros() - 1 }
 
-proof fn has_a_tie(ranks: Row) {
+proof fn has_a_tie(ranks: PerDot) {
   require is_ranking(ranks), ranks_in_use(ranks) != every_rank
   claim any a in 0..8 {
     any b in 0..8 {
@@ -93,20 +95,20 @@ proof fn has_a_tie(ranks: Row) {
   } by bits
 }
 
-spec fn all_differ(ranks: Row) -> Bool {
+spec fn all_differ(ranks: PerDot) -> Bool {
   every a in 0..8 {
     every b in 0..8 { a == b or ranks[a] & 7 != ranks[b] & 7 }
   }
 }
 
-proof fn lists_each_rank(ranks: Row) {
+proof fn lists_each_rank(ranks: PerDot) {
   claim ranks_in_use(ranks) <= every_rank
   claim every name in 0..8 {
     has_name(ranks_in_use(ranks), name) == any dot in 0..8 { name_of(ranks[dot]) == name }
   } by bits
 }
 
-proof fn has_no_ties(ranks: Row) {
+proof fn has_no_ties(ranks: PerDot) {
   require ranks_in_use(ranks) == every_rank
   claim all_differ(ranks)
 
@@ -127,7 +129,7 @@ proof fn adding_is_exact(counts: u32, added: u32, at: Dot, name: Dot) {
     == if name == at { added } else { color_at(counts, name) } by bits
 }
 
-proof fn counts_are_neighbors(own: Row, ranks: Row, end: Int, name: Dot) {
+proof fn counts_are_neighbors(own: PerDot, ranks: PerDot, end: Int, name: Dot) {
   require all_differ(ranks),
     0 <= end <= max_dots,
     every dot in 0..8 { own[dot] & ~either_color == 0 }
@@ -154,7 +156,7 @@ spec fn with_run(set: Links, neighbors: u32, rank: u32) -> Links {
 }
 
 // One color's links from the dots before `end`. That color starts at bit `shift` of `neighbors`.
-spec fn runs(neighbors: Row, ranks: Row, shift: Int, end: Int) -> Links {
+spec fn runs(neighbors: PerDot, ranks: PerDot, shift: Int, end: Int) -> Links {
   require 0 <= end <= max_dots, 0 <= shift <= 8
   claim result >> max_links == 0
 
@@ -184,7 +186,14 @@ proof fn run_joins(set: Links, neighbors: u32, rank: u32) {
   } by bits
 }
 
-proof fn runs_are_apart(neighbors: Row, ranks: Row, shift: Int, end: Int, low: Dot, high: Dot) {
+proof fn runs_are_apart(
+  neighbors: PerDot,
+  ranks: PerDot,
+  shift: Int,
+  end: Int,
+  low: Dot,
+  high: Dot,
+) {
   require low < high, 0 <= end <= max_dots, 0 <= shift <= 8
   decreases end
   claim joins(runs(neighbors, ranks, shift, end), low, high) == any dot in 0..end {
@@ -201,7 +210,7 @@ proof fn runs_are_apart(neighbors: Row, ranks: Row, shift: Int, end: Int, low: D
   }
 }
 
-proof fn renamed_joins(position: Position, colors: Colors, ranks: Row, a: Dot, b: Dot) {
+proof fn renamed_joins(position: Position, colors: Colors, ranks: PerDot, a: Dot, b: Dot) {
   require shows(colors, position), all_differ(ranks), name_of(ranks[a]) < name_of(ranks[b])
 
   spec stored = renamed(colors, ranks)
@@ -228,7 +237,7 @@ proof fn renamed_joins(position: Position, colors: Colors, ranks: Row, a: Dot, b
   reads_both_colors(links_by_class(colors, ranks)[b], name_of(ranks[a]))
 }
 
-proof fn renamed_is_key(position: Position, colors: Colors, ranks: Row) {
+proof fn renamed_is_key(position: Position, colors: Colors, ranks: PerDot) {
   require shows(colors, position), ranks_in_use(ranks) == every_rank
   claim is_key_under(names_of(ranks), position, renamed(colors, ranks))
 

@@ -31,7 +31,7 @@ spec fn first_score(colors: Colors, dot: Dot) -> u32 {
     +% u32(earlier_twins(colors, dot, max_dots))
 }
 
-spec fn first_scores(colors: Colors) -> Row {
+spec fn first_scores(colors: Colors) -> PerDot {
   opaque
 
   claim every dot in 0..max_dots { result[dot] == first_score(colors, dot) }
@@ -39,13 +39,13 @@ spec fn first_scores(colors: Colors) -> Row {
   naming.per_dot(unchanged(), dot => first_score(colors, dot))
 }
 
-spec fn next_score(colors: Colors, ranks: Row, dot: Dot) -> u32 {
+spec fn next_score(colors: Colors, ranks: PerDot, dot: Dot) -> u32 {
   opaque
 
   (ranks[dot] <<% 16) | (class_counts(column(colors, dot), ranks, max_dots) ^ both_bytes)
 }
 
-spec fn next_scores(colors: Colors, ranks: Row) -> Row {
+spec fn next_scores(colors: Colors, ranks: PerDot) -> PerDot {
   opaque
 
   claim every dot in 0..max_dots { result[dot] == next_score(colors, ranks, dot) }
@@ -54,9 +54,9 @@ spec fn next_scores(colors: Colors, ranks: Row) -> Row {
 }
 
 // Splitting a class raises some ranks, which can't go on forever.
-spec fn is_finer(later: Row, ranks: Row) -> Bool { total(ranks) < total(later) <= 56 }
+spec fn is_finer(later: PerDot, ranks: PerDot) -> Bool { total(ranks) < total(later) <= 56 }
 
-spec fn refined(colors: Colors, ranks: Row, before: u32) -> Row {
+spec fn refined(colors: Colors, ranks: PerDot, before: u32) -> PerDot {
   decreases 56 - total(ranks)
 
   next = ranks_of(next_scores(colors, ranks))
@@ -65,11 +65,11 @@ spec fn refined(colors: Colors, ranks: Row, before: u32) -> Row {
   refined(colors, next, in_use)
 }
 
-spec fn split_rank(ranks: Row, chosen: Dot, dot: Dot) -> u32 {
+spec fn split_rank(ranks: PerDot, chosen: Dot, dot: Dot) -> u32 {
   ranks[dot] +% if ranks[dot] == ranks[chosen] and dot != chosen { 1 } else { 0 }
 }
 
-spec fn put_first(ranks: Row, chosen: Dot) -> Row {
+spec fn put_first(ranks: PerDot, chosen: Dot) -> PerDot {
   opaque
 
   claim every dot in 0..max_dots { result[dot] == split_rank(ranks, chosen, dot) }
@@ -78,7 +78,7 @@ spec fn put_first(ranks: Row, chosen: Dot) -> Row {
 }
 
 // Some way of breaking the ties gives that key.
-spec fn leads_to(colors: Colors, ranks: Row, stored: u64) -> Bool {
+spec fn leads_to(colors: Colors, ranks: PerDot, stored: u64) -> Bool {
   decreases 56 - total(ranks)
 
   if ranks_in_use(ranks) == every_rank { return stored == renamed(colors, ranks) }
@@ -88,27 +88,27 @@ spec fn leads_to(colors: Colors, ranks: Row, stored: u64) -> Bool {
   }
 }
 
-spec fn is_smallest(colors: Colors, ranks: Row, stored: u64) -> Bool {
+spec fn is_smallest(colors: Colors, ranks: PerDot, stored: u64) -> Bool {
   leads_to(colors, ranks, stored)
     and every other: u64 { not leads_to(colors, ranks, other) or stored <= other }
 }
 
 // The ranks before any tie is broken.
-spec fn settled(colors: Colors) -> Row {
+spec fn settled(colors: Colors) -> PerDot {
   opaque
 
   ranks = ranks_of(first_scores(colors))
   if ranks_in_use(ranks) == every_rank { ranks } else { refined(colors, ranks, 0) }
 }
 
-spec fn weight(ranks: Row, end: Int) -> Int {
+spec fn weight(ranks: PerDot, end: Int) -> Int {
   require 0 <= end <= max_dots
   claim result >= 0
 
   if end == 0 { 0 } else { weight(ranks, end - 1) + (1 << name_of(ranks[end - 1])) }
 }
 
-proof fn weight_fits_a_byte(ranks: Row) {
+proof fn weight_fits_a_byte(ranks: PerDot) {
   require is_ranking(ranks)
   claim weight(ranks, 8) <= 0xff
 
@@ -123,7 +123,7 @@ proof fn weight_fits_a_byte(ranks: Row) {
     <= 0xff by bits
 }
 
-proof fn counts_by_weight(own: Row, ranks: Row, end: Int) {
+proof fn counts_by_weight(own: PerDot, ranks: PerDot, end: Int) {
   require 0 <= end <= max_dots, every dot in 0..8 { own[dot] & ~either_color == 0 }
   decreases end
   claim class_counts(own, ranks, end) <= 0x101 * weight(ranks, end)
@@ -131,7 +131,7 @@ proof fn counts_by_weight(own: Row, ranks: Row, end: Int) {
   if end > 0 { counts_by_weight(own, ranks, end - 1) }
 }
 
-proof fn counts_fit(colors: Colors, ranks: Row, dot: Dot) {
+proof fn counts_fit(colors: Colors, ranks: PerDot, dot: Dot) {
   require is_coloring(colors), is_ranking(ranks)
   claim class_counts(column(colors, dot), ranks, max_dots) <= both_bytes
 
@@ -144,7 +144,7 @@ proof fn rank_leads_score(rank: u32, counts: u32) {
   claim (rank <<% 16) | (counts ^ both_bytes) == 0x1_0000 * rank + both_bytes - counts by bits
 }
 
-proof fn no_rank_falls(colors: Colors, ranks: Row) {
+proof fn no_rank_falls(colors: Colors, ranks: PerDot) {
   require is_coloring(colors), is_ranking(ranks)
   claim every dot in 0..8 { ranks[dot] <= ranks_of(next_scores(colors, ranks))[dot] }
 
@@ -156,7 +156,7 @@ proof fn no_rank_falls(colors: Colors, ranks: Row) {
   }
 }
 
-proof fn tie_leaves_a_gap(ranks: Row) {
+proof fn tie_leaves_a_gap(ranks: PerDot) {
   require is_ranking(ranks)
   claim every a in 0..8 {
     every b in 0..8 {
@@ -165,7 +165,7 @@ proof fn tie_leaves_a_gap(ranks: Row) {
   } by bits
 }
 
-proof fn split_is_ranking(ranks: Row, chosen: Dot, split: Row) {
+proof fn split_is_ranking(ranks: PerDot, chosen: Dot, split: PerDot) {
   require is_ranking(ranks), every dot in 0..8 { split[dot] == split_rank(ranks, chosen, dot) }
   claim is_ranking(split)
 
@@ -180,7 +180,7 @@ proof fn split_is_ranking(ranks: Row, chosen: Dot, split: Row) {
   }
 }
 
-proof fn choosing_is_finer(ranks: Row, chosen: Dot) {
+proof fn choosing_is_finer(ranks: PerDot, chosen: Dot) {
   require is_ranking(ranks), ranks_in_use(ranks) != every_rank, ranks[chosen] == first_tie(ranks)
   claim is_ranking(put_first(ranks, chosen)), total(ranks) < total(put_first(ranks, chosen))
 

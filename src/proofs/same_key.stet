@@ -16,7 +16,7 @@ spec fn keeps_twins_in_order(names: Names, colors: Colors) -> Bool {
   }
 }
 
-proof fn same_counts(names: Names, own: Row, ranks: Row, new_own: Row, new_ranks: Row) {
+proof fn same_counts(names: Names, own: PerDot, ranks: PerDot, new_own: PerDot, new_ranks: PerDot) {
   require is_naming(names), carries(names, own, new_own), carries(names, ranks, new_ranks)
   claim class_counts(own, ranks, 8) == class_counts(new_own, new_ranks, 8)
 
@@ -27,12 +27,12 @@ proof fn same_counts(names: Names, own: Row, ranks: Row, new_own: Row, new_ranks
   counts_are_total(new_own, new_ranks, new_parts)
 }
 
-proof fn counts_are_total(own: Row, ranks: Row, parts: Row) {
+proof fn counts_are_total(own: PerDot, ranks: PerDot, parts: PerDot) {
   require every dot in 0..8 { parts[dot] == shifted(own, ranks, dot) }
   claim class_counts(own, ranks, 8) == total(parts) % (1 << 32)
 }
 
-proof fn same_ranks(names: Names, scores: Row, new_scores: Row) {
+proof fn same_ranks(names: Names, scores: PerDot, new_scores: PerDot) {
   require is_naming(names), carries(names, scores, new_scores)
   claim carries(names, ranks_of(scores), ranks_of(new_scores))
 
@@ -45,7 +45,7 @@ proof fn same_ranks(names: Names, scores: Row, new_scores: Row) {
   }
 }
 
-proof fn same_ranks_in_use(names: Names, ranks: Row, new_ranks: Row) {
+proof fn same_ranks_in_use(names: Names, ranks: PerDot, new_ranks: PerDot) {
   require is_naming(names), carries(names, ranks, new_ranks)
   claim ranks_in_use(ranks) == ranks_in_use(new_ranks)
 
@@ -69,7 +69,7 @@ proof fn same_twins(names: Names, from: Colors, to: Colors, a: Dot, b: Dot) {
   prove every dot in 0..8 { to[dot][names[a]] == from[undo[dot]][a] }
 }
 
-spec fn twin_marks(colors: Colors, dot: Dot) -> Row {
+spec fn twin_marks(colors: Colors, dot: Dot) -> PerDot {
   opaque
 
   claim every other in 0..8 {
@@ -102,8 +102,8 @@ proof fn same_refined(
   names: Names,
   from: Colors,
   to: Colors,
-  ranks: Row,
-  new_ranks: Row,
+  ranks: PerDot,
+  new_ranks: PerDot,
   before: u32,
 ) {
   require carries_colors(names, from, to), carries(names, ranks, new_ranks)
@@ -125,7 +125,13 @@ proof fn same_refined(
   }
 }
 
-proof fn same_renamed(names: Names, from: Position, to: Position, ranks: Row, new_ranks: Row) {
+proof fn same_renamed(
+  names: Names,
+  from: Position,
+  to: Position,
+  ranks: PerDot,
+  new_ranks: PerDot,
+) {
   require renames(names, from, to), carries(names, ranks, new_ranks)
   require ranks_in_use(ranks) == every_rank, ranks_in_use(new_ranks) == every_rank
 
@@ -145,8 +151,8 @@ proof fn same_choices(
   names: Names,
   from: Position,
   to: Position,
-  ranks: Row,
-  new_ranks: Row,
+  ranks: PerDot,
+  new_ranks: PerDot,
   stored: u64,
 ) {
   require renames(names, from, to), carries(names, ranks, new_ranks)

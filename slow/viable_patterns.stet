@@ -27,8 +27,8 @@ fn check(rules: Rules, contents: [List<Set<Key>>]) {
   key = key_of(rules.figure.shape)
   for level in 0..=board.count_ones().ceil_div(2) {
     for pattern, red in atlas.patterns(level) {
-      is_playable = links.is_within(red, board) and not contents[level][pattern].has(key)
-      if endgame.is_playable(level, pattern) != is_playable {
+      is_viable = links.is_within(red, board) and not contents[level][pattern].has(key)
+      if endgame.is_viable(level, pattern) != is_viable {
         figure = links.names(rules.figure.shape)
         panic("avoiding {figure} on {rules.dots} dots, it's wrong about {links.names(red)}")
       }
