@@ -2,7 +2,7 @@
 import ./game { Ending, Game, Rules }
 import ./links { Dot, Links }
 import ./position { Player }
-import ./solver { Verdict }
+import ./verdicts { Verdict }
 
 pub type Style = plain | colored
 

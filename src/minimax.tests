@@ -2,8 +2,7 @@ import ./game { Game, Rules }
 import ./links { Link, Links }
 import ./position { Position }
 import ./samples { safe_links }
-import ./solver { Verdict }
-import ./verdicts { Goal }
+import ./verdicts { Goal, Verdict }
 
 // The plain version tries the moves in order until one works. It knows nothing of keys, counting or
 // layers, and asks everything from Red's side.

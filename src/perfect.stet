@@ -1,11 +1,11 @@
-// What perfect play is, for claims to use. Nothing here is compiled.
+// What perfect play is, and what makes a move good, for claims to use. Nothing here is compiled.
 part proofs/perfect
 
 import ./game { Rules }
 import ./links { Dot, DotCount, Link, Links, has, is_within, joins, max_dots, max_links, only }
 import ./naming { Names, are_alike, is_naming, joined, maps, renames, swapping }
 import ./position { Player, Position }
-import ./verdicts { Goal }
+import ./verdicts { Goal, Verdict }
 
 pub spec fn left(rules: Rules, own: Links, other: Links) -> Links {
   links.among(rules.dots) & ~(own | other)
@@ -53,6 +53,43 @@ pub spec fn is_open(rules: Rules, position: Position) -> Bool {
     and position.is_in_turn()
     and not rules.has_figure(position.red)
     and not rules.has_figure(position.blue)
+}
+
+// The result of perfect play, from a position in which the last move may have lost.
+pub spec fn verdict_at(rules: Rules, position: Position) -> Verdict {
+  mover = position.mover()
+  if rules.has_figure(waiters(position)) { return :win_for(mover) }
+  if not can_force(rules, position, :at_least_a_draw) { return :win_for(mover.other()) }
+  if can_force(rules, position, :win) { :win_for(mover) } else { :draw }
+}
+
+pub spec fn is_safe_move(rules: Rules, position: Position, link: Link) -> Bool {
+  is_safe(rules, movers(position), waiters(position), link)
+}
+
+// The move doesn't lose at once, and after it the opponent can't stop the goal.
+pub spec fn keeps(rules: Rules, position: Position, link: Link, goal: Goal) -> Bool {
+  is_safe_move(rules, position, link)
+    and not forces(rules, waiters(position), movers(position) | only(link), goal.for_opponent())
+}
+
+// The player could force a win or a draw, and after this move they can't.
+pub spec fn gives_up(rules: Rules, position: Position, link: Link) -> Bool {
+  any goal: Goal {
+    can_force(rules, position, goal) and not keeps(rules, position, link, goal)
+  }
+}
+
+// The link is free, and completes the figure only if every free link would.
+pub spec fn is_careful(rules: Rules, position: Position, link: Link) -> Bool {
+  has(rules.free_links(position), link)
+    and (is_safe_move(rules, position, link)
+      or every other in 0..max_links { not is_safe_move(rules, position, other) })
+}
+
+// The computer may play it, whether it chose the link itself or was asked to prefer it.
+pub spec fn is_playable(rules: Rules, position: Position, link: Link) -> Bool {
+  is_careful(rules, position, link) and not gives_up(rules, position, link)
 }
 
 // Renaming the dots never changes a verdict.

@@ -1,9 +1,9 @@
 // Chooses the computer's move from a list of links that it has been asked to prefer.
 import ./game { Game }
 import ./links { Link }
-import ./perfect { can_force }
+import ./perfect { can_force, is_careful, is_playable, keeps }
 import ./review
-import ./solver { Solver, is_careful, is_playable, keeps }
+import ./solver { Solver }
 import ./verdicts { Goal }
 
 // Returns the first of the links that the computer can play, if there is one.
@@ -52,8 +52,6 @@ fn can_play(game: Game, link: Link, edit solver: Solver) -> Bool {
   if not links.has(game.rules.free_links(game.position), link) { return false }
 
   next = game.after(link)
-  proof review.same_verdict(game)
-  proof review.same_verdict(next)
   proof review.changed_means_given_up(game, link, next)
   if next.ending is some(:loss(_, _)) { return review.safe_moves(game) == 0 }
   solver.verdict(game) == solver.verdict(next)

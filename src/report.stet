@@ -5,7 +5,8 @@ import ./labeling
 import ./links { Links }
 import ./position { Player }
 import ./review { Judged, Review }
-import ./solver { Solver, Verdict }
+import ./solver { Solver }
+import ./verdicts { Verdict }
 
 pub fn solution(game: Game, lists_every_move: Bool, style: Style) -> Text {
   var report = "{display.heading(game.rules)}\n\n{display.board(game, style)}\n"

@@ -4,9 +4,10 @@ part proofs/review
 import ./game { Game, Rules }
 import ./links { Link, Links, max_links }
 import ./outlook { Outlook }
-import ./perfect { can_force, waiters }
+import ./perfect { can_force, gives_up, is_safe_move, keeps, verdict_at, waiters }
 import ./position { Player, Position, after_moves }
-import ./solver { Solver, Verdict, free_count, gives_up, is_safe_move, keeps, true_verdict }
+import ./solver { Solver }
+import ./verdicts { Verdict }
 
 // `start` is the empty board's verdict.
 pub data Review { start: Verdict, moves: List<Judged> }
@@ -20,14 +21,6 @@ pub type Remark =
   | still_safe(Links)  // The player was lost, but didn't have to complete the figure yet.
 
 pub fn Judged.is_slip(self) -> Bool { @remark is some(:slip(_, _)) }
-
-// The result of perfect play, from a position in which the last move may have lost.
-pub spec fn verdict_at(rules: Rules, position: Position) -> Verdict {
-  mover = position.mover()
-  if rules.has_figure(waiters(position)) { return :win_for(mover) }
-  if not can_force(rules, position, :at_least_a_draw) { return :win_for(mover.other()) }
-  if can_force(rules, position, :win) { :win_for(mover) } else { :draw }
-}
 
 pub spec fn leads_to(rules: Rules, position: Position, link: Link, verdict: Verdict) -> Bool {
   links.has(rules.free_links(position), link) and verdict_at(rules, position.after(link)) == verdict
@@ -68,7 +61,6 @@ pub fn Review.of(game: Game, edit solver: Solver) -> Review {
 
   var replayed = Game.new(game.rules), moves = List<Judged>()
   start = solver.verdict(replayed)
-  proof same_verdict(replayed)
   for _done, link in game.moves {
     invariant identical(replayed.rules, game.rules) and replayed.moves == game.moves[.._done]
     invariant moves.size == _done and every at, move in moves { move.link == game.moves[at] }
@@ -93,8 +85,6 @@ fn judge(game: Game, link: Link, edit solver: Solver) -> Judged {
   (mover, next) = (game.position.mover(), game.after(link))
   before = solver.verdict(game)
   verdict = solver.verdict(next)
-  proof same_verdict(game)
-  proof same_verdict(next)
   proof worse_means_given_up(game, link, next)
   remark: Remark? = if worth(verdict, mover) < worth(before, mover) {
     :slip(before, moves_giving(game, before, edit solver))
@@ -134,7 +124,6 @@ fn moves_giving(game: Game, wanted: Verdict, edit solver: Solver) -> Links {
     }
 
     next = game.after(link)
-    proof same_verdict(next)
     if solver.verdict(next) == wanted { found |= links.only(link) }
   })
 

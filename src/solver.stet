@@ -9,12 +9,11 @@ import ./labeling { Key }
 import ./links { Link, Links, max_links }
 import ./ordering { Costs }
 import ./outlook { Outlook }
-import ./perfect { can_force, is_safe, movers, waiters }
-import ./position { Player, Position }
-import ./verdicts { Goal, Table }
-
-// The result of perfect play.
-pub type Verdict = win_for(Player) | draw
+import ./perfect {
+  can_force, is_careful, is_playable, is_safe_move, keeps, movers, verdict_at, waiters,
+}
+import ./position { Position }
+import ./verdicts { Goal, Table, Verdict }
 
 // The table holds only for these rules, and grows as questions are asked.
 pub type Solver { rules: Rules, solved: Table, book: Book }
@@ -26,50 +25,6 @@ pub spec fn Solver.has_true_layers(self) -> Bool { @book.was_right }
 // It has only searched, so nothing is taken on trust.
 pub spec fn Solver.has_no_layers(self) -> Bool { @book.is_unused() }
 
-pub spec fn true_verdict(game: Game) -> Verdict {
-  mover = game.position.mover()
-  match game.ending {
-    some(:loss(loser, _)) => :win_for(loser.other())
-    some(:draw) => :draw
-    none if not can_force(game.rules, game.position, :at_least_a_draw) => :win_for(mover.other())
-    none if can_force(game.rules, game.position, :win) => :win_for(mover)
-    none => :draw
-  }
-}
-
-pub spec fn is_safe_move(rules: Rules, position: Position, link: Link) -> Bool {
-  is_safe(rules, movers(position), waiters(position), link)
-}
-
-// The move doesn't lose at once, and after it the opponent can't stop the goal.
-pub spec fn keeps(rules: Rules, position: Position, link: Link, goal: Goal) -> Bool {
-  is_safe_move(rules, position, link)
-    and not perfect.forces(
-      rules,
-      waiters(position),
-      movers(position) | links.only(link),
-      goal.for_opponent(),
-    )
-}
-
-// The player could force a win or a draw, and after this move they can't.
-pub spec fn gives_up(rules: Rules, position: Position, link: Link) -> Bool {
-  any goal: Goal {
-    can_force(rules, position, goal) and not keeps(rules, position, link, goal)
-  }
-}
-
-// The link is free, and completes the figure only if every free link would.
-pub spec fn is_careful(rules: Rules, position: Position, link: Link) -> Bool {
-  links.has(rules.free_links(position), link)
-    and (is_safe_move(rules, position, link)
-      or every other in 0..max_links { not is_safe_move(rules, position, other) })
-}
-
-pub spec fn is_playable(rules: Rules, position: Position, link: Link) -> Bool {
-  is_careful(rules, position, link) and not gives_up(rules, position, link)
-}
-
 // It's the first playable link in order of cost.
 spec fn is_chosen(rules: Rules, position: Position, costs: Costs, link: Link) -> Bool {
   is_playable(rules, position, link) and every other in 0..max_links {
@@ -78,6 +33,8 @@ spec fn is_chosen(rules: Rules, position: Position, costs: Costs, link: Link) ->
 }
 
 pub spec fn free_count(rules: Rules, position: Position) -> Int {
+  claim if rules.dots <= 6 { result <= 15 }
+
   rules.free_links(position).count_ones()
 }
 
@@ -98,7 +55,7 @@ pub fn Solver.table_size(self) -> Size { @solved.size }
 
 pub fn Solver.verdict(edit self, game: Game) -> Verdict {
   require game.rules == @rules
-  claim if @has_true_layers() { result == true_verdict(game) }
+  claim if @has_true_layers() { result == verdict_at(game.rules, game.position) }
   claim @continues(old self, free_count(game.rules, game.position) <= 15)
 
   if game.ending is some(ending) {
@@ -121,7 +78,6 @@ pub fn Solver.verdict(edit self, game: Game) -> Verdict {
 // lost still plays a safe link while there is one, since the opponent may slip.
 pub fn Solver.best_move(edit self, game: Game) -> Link {
   require game.rules == @rules, game.ending is none
-  claim links.has(game.rules.free_links(game.position), result)
 
   // It never gives up a win or a draw.
   claim every goal: Goal {
@@ -130,9 +86,8 @@ pub fn Solver.best_move(edit self, game: Game) -> Link {
     }
   }
 
-  // Whatever the layers say, it completes the figure only when every free link would.
-  claim is_safe_move(game.rules, game.position, result)
-    or every link in 0..max_links { not is_safe_move(game.rules, game.position, link) }
+  // Whatever the layers say, it's a free link, and completes the figure only if every one would.
+  claim is_careful(game.rules, game.position, result)
 
   // The choice among equally good links depends on nothing but the rules and the position.
   claim if @has_true_layers() {

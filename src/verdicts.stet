@@ -1,10 +1,14 @@
-// The table of solved positions: a hash table with open addressing, and one word for each entry.
+// Verdicts and goals, and the table of solved positions: a hash table with open addressing, and one
+// word for each entry.
 part proofs/verdicts
 
 import ./game { Rules }
 import ./labeling { Key }
 import ./perfect { can_force }
-import ./position { Position }
+import ./position { Player, Position }
+
+// The result of perfect play.
+pub type Verdict = win_for(Player) | draw
 
 // A search asks only whether the player to move can force this result.
 pub type Goal = at_least_a_draw | win

@@ -8,7 +8,8 @@ import /src/game { Game, Rules }
 import /src/labeling { Key }
 import /src/links { DotCount, Link }
 import /src/position { Position }
-import /src/solver { Solver, Verdict }
+import /src/solver { Solver }
+import /src/verdicts { Verdict }
 
 // It has a solver for each scope, since they keep their layers in different ways.
 type Audit { solvers: List<Solver>, verdicts: Map<Key, Verdict> = Map() }

@@ -3,7 +3,7 @@ import /src/game { Game }
 import /src/links { Link }
 import /src/position { Player }
 import /src/samples { link_named }
-import /src/solver { Verdict }
+import /src/verdicts { Verdict }
 
 pub fn line_starting(output: Str, start: Str) -> Text {
   output.lines().first_where(line => line.starts_with(start)) else panic("no such line")

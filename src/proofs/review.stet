@@ -1,11 +1,6 @@
 // Why comparing the solver's verdicts finds just the moves that give something up.
 part of review
 
-pub proof fn same_verdict(game: Game) {
-  claim true_verdict(game) == verdict_at(game.rules, game.position)
-  claim if game.rules.dots <= 6 { free_count(game.rules, game.position) <= 15 }
-}
-
 proof fn worse_means_given_up(game: Game, link: Link, next: Game) {
   spec rules = game.rules
   spec position = game.position
