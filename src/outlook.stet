@@ -2,9 +2,9 @@
 // which copies of the figure they still have to avoid.
 part proofs/outlook
 
-import ./game { Rules }
-import ./links { Link, Links, is_within, only }
-import ./perfect { movers, waiters }
+import ./game { Game, Rules }
+import ./links { Link, Links, is_within, max_links, only }
+import ./perfect { is_safe_move, movers, waiters }
 import ./position { Position }
 
 // `safe` has the free links that wouldn't complete the figure for this player.
@@ -55,6 +55,21 @@ pub fn Outlook.of(rules: Rules, position: Position) -> Outlook {
     mover: Side.of(rules, position.links_of(mover), free, free.count_ones().ceil_div(2)),
     waiter: Side.of(rules, position.links_of(mover.other()), free, free.count_ones() / 2),
   }
+}
+
+// Returns the free links that the player to move can color without completing the figure.
+pub fn safe_moves(game: Game) -> Links {
+  require game.ending is none
+  claim every link in 0..max_links {
+    links.has(result, link) == is_safe_move(game.rules, game.position, link)
+  }
+
+  claim result == 0 or any link in 0..max_links { is_safe_move(game.rules, game.position, link) }
+
+  outlook = Outlook.of(game.rules, game.position)
+  proof lists_safe_moves(game.rules, outlook)
+  prove outlook.mover.safe >> max_links == 0
+  outlook.mover.safe
 }
 
 fn Side.of(rules: Rules, own: Links, free: Links, moves_left: Int) -> Side {

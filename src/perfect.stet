@@ -1,7 +1,7 @@
 // What perfect play is, and what makes a move good, for claims to use. Nothing here is compiled.
-part proofs/perfect
+part proofs/perfect, proofs/giving_up
 
-import ./game { Rules }
+import ./game { Game, Rules }
 import ./links { Dot, DotCount, Link, Links, has, is_within, joins, max_dots, max_links, only }
 import ./naming { Names, are_alike, is_naming, joined, maps, renames, swapping }
 import ./position { Player, Position }

@@ -1,8 +1,8 @@
 // Chooses the computer's move from a list of links that it has been asked to prefer.
 import ./game { Game }
 import ./links { Link }
+import ./outlook
 import ./perfect { can_force, is_careful, is_playable, keeps }
-import ./review
 import ./solver { Solver }
 import ./verdicts { Goal }
 
@@ -52,7 +52,7 @@ fn can_play(game: Game, link: Link, edit solver: Solver) -> Bool {
   if not links.has(game.rules.free_links(game.position), link) { return false }
 
   next = game.after(link)
-  proof review.changed_means_given_up(game, link, next)
-  if next.ending is some(:loss(_, _)) { return review.safe_moves(game) == 0 }
+  proof perfect.changed_means_given_up(game, link, next)
+  if next.ending is some(:loss(_, _)) { return outlook.safe_moves(game) == 0 }
   solver.verdict(game) == solver.verdict(next)
 }

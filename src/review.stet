@@ -1,10 +1,8 @@
 // Goes over a game's moves, to find where a player gave something up.
-part proofs/review
-
 import ./game { Game, Rules }
 import ./links { Link, Links, max_links }
-import ./outlook { Outlook }
-import ./perfect { can_force, gives_up, is_safe_move, keeps, verdict_at, waiters }
+import ./outlook
+import ./perfect { gives_up, is_safe_move, verdict_at }
 import ./position { Player, Position, after_moves }
 import ./solver { Solver }
 import ./verdicts { Verdict }
@@ -85,24 +83,17 @@ fn judge(game: Game, link: Link, edit solver: Solver) -> Judged {
   (mover, next) = (game.position.mover(), game.after(link))
   before = solver.verdict(game)
   verdict = solver.verdict(next)
-  proof worse_means_given_up(game, link, next)
-  remark: Remark? = if worth(verdict, mover) < worth(before, mover) {
+  proof perfect.worse_means_given_up(game, link, next)
+  remark: Remark? = if verdict.worth_to(mover) < before.worth_to(mover) {
     :slip(before, moves_giving(game, before, edit solver))
   } else if next.ending is some(:loss(_, _)) {
-    safe = safe_moves(game)
+    safe = outlook.safe_moves(game)
     if safe == 0 { none } else { :still_safe(safe) }
   } else {
     none
   }
 
   Judged { mover, link, verdict, remark }
-}
-
-fn worth(verdict: Verdict, player: Player) -> Int {
-  match verdict {
-    :win_for(winner) => if winner == player { 1 } else { -1 }
-    :draw => 0
-  }
 }
 
 fn moves_giving(game: Game, wanted: Verdict, edit solver: Solver) -> Links {
@@ -128,18 +119,4 @@ fn moves_giving(game: Game, wanted: Verdict, edit solver: Solver) -> Links {
   })
 
   found
-}
-
-pub fn safe_moves(game: Game) -> Links {
-  require game.ending is none
-  claim every link in 0..max_links {
-    links.has(result, link) == is_safe_move(game.rules, game.position, link)
-  }
-
-  claim result == 0 or any link in 0..max_links { is_safe_move(game.rules, game.position, link) }
-
-  outlook = Outlook.of(game.rules, game.position)
-  proof solver.lists_safe_moves(game.rules, outlook)
-  prove outlook.mover.safe >> max_links == 0
-  outlook.mover.safe
 }

@@ -8,10 +8,8 @@ import ./game { Game, Rules }
 import ./labeling { Key }
 import ./links { Link, Links, max_links }
 import ./ordering { Costs }
-import ./outlook { Outlook }
-import ./perfect {
-  can_force, is_careful, is_playable, is_safe_move, keeps, movers, verdict_at, waiters,
-}
+import ./outlook { Outlook, lists_safe_moves }
+import ./perfect { can_force, is_careful, is_playable, keeps, movers, verdict_at, waiters }
 import ./position { Position }
 import ./verdicts { Goal, Table, Verdict }
 

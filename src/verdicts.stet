@@ -10,6 +10,13 @@ import ./position { Player, Position }
 // The result of perfect play.
 pub type Verdict = win_for(Player) | draw
 
+pub fn Verdict.worth_to(self, player: Player) -> Int {
+  match self {
+    :win_for(winner) => if winner == player { 1 } else { -1 }
+    :draw => 0
+  }
+}
+
 // A search asks only whether the player to move can force this result.
 pub type Goal = at_least_a_draw | win
 

@@ -9,6 +9,24 @@ pub proof fn safe_means_safe(rules: Rules, side: Side, own: Links, free: Links, 
   prove only(link).count_ones() == 1
 }
 
+pub proof fn lists_safe_moves(rules: Rules, view: Outlook) {
+  require view.is_right(rules)
+
+  spec position = view.position
+  spec free = rules.free_links(position)
+  claim every link in 0..max_links {
+    links.has(view.mover.safe, link) == is_safe_move(rules, position, link)
+  } by {
+    if free != 0 {
+      safe_means_safe(rules, view.mover, movers(position), free, link)
+    }
+  }
+
+  claim free == perfect.left(rules, movers(position), waiters(position))
+
+  prove links.is_within(view.mover.safe, free)
+}
+
 spec fn is_unsafe_outside(rules: Rules, own: Links, free: Links, safe: Links) -> Bool {
   every added: Links {
     if is_within(added, free) and not is_within(added, safe) { rules.has_figure(own | added) }

@@ -1,24 +1,6 @@
 // What the search knows as it goes through a position's moves, and that its past doesn't matter.
 part of solver
 
-pub proof fn lists_safe_moves(rules: Rules, view: Outlook) {
-  require view.is_right(rules)
-
-  spec position = view.position
-  spec free = rules.free_links(position)
-  claim every link in 0..max_links {
-    links.has(view.mover.safe, link) == is_safe_move(rules, position, link)
-  } by {
-    if free != 0 {
-      outlook.safe_means_safe(rules, view.mover, movers(position), free, link)
-    }
-  }
-
-  claim free == perfect.left(rules, movers(position), waiters(position))
-
-  prove links.is_within(view.mover.safe, free)
-}
-
 proof fn makes_safe_move(rules: Rules, view: Outlook, link: Link, goal: Goal) {
   require view.is_right(rules), links.has(view.mover.safe, link)
   claim links.has(rules.free_links(view.position), link),

@@ -1,25 +1,25 @@
-// Why comparing the solver's verdicts finds just the moves that give something up.
-part of review
+// Why comparing the verdicts before and after a move shows whether it gives something up.
+part of perfect
 
-proof fn worse_means_given_up(game: Game, link: Link, next: Game) {
+pub proof fn worse_means_given_up(game: Game, link: Link, next: Game) {
   spec rules = game.rules
   spec position = game.position
 
-  require game.ending is none, links.has(rules.free_links(position), link)
+  require game.ending is none, has(rules.free_links(position), link)
   require identical(next.rules, rules), next.position == position.after(link)
 
-  claim (worth(verdict_at(rules, next.position), position.mover())
-      < worth(verdict_at(rules, position), position.mover()))
+  claim (verdict_at(rules, next.position).worth_to(position.mover())
+      < verdict_at(rules, position).worth_to(position.mover()))
     == gives_up(rules, position, link)
   claim (next.ending is some(:loss(_, _))) == not is_safe_move(rules, position, link)
 
-  perfect.turn_passes(rules, position, link)
+  turn_passes(rules, position, link)
   if can_force(rules, position, :win) {
-    perfect.win_is_at_least_a_draw(rules, perfect.movers(position), waiters(position))
+    win_is_at_least_a_draw(rules, movers(position), waiters(position))
   }
 
   if can_force(rules, next.position, :win) {
-    perfect.win_is_at_least_a_draw(rules, perfect.movers(next.position), waiters(next.position))
+    win_is_at_least_a_draw(rules, movers(next.position), waiters(next.position))
   }
 }
 
@@ -28,7 +28,7 @@ pub proof fn changed_means_given_up(game: Game, link: Link, next: Game) {
   spec rules = game.rules
   spec position = game.position
 
-  require game.ending is none, links.has(rules.free_links(position), link)
+  require game.ending is none, has(rules.free_links(position), link)
   require identical(next.rules, rules), next.position == position.after(link)
 
   claim (verdict_at(rules, next.position) != verdict_at(rules, position))
@@ -39,7 +39,7 @@ pub proof fn changed_means_given_up(game: Game, link: Link, next: Game) {
   }
 
   worse_means_given_up(game, link, next)
-  perfect.turn_passes(rules, position, link)
+  turn_passes(rules, position, link)
   prove if keeps(rules, position, link, :win) { can_force(rules, position, :win) }
   prove if keeps(rules, position, link, :at_least_a_draw) {
     can_force(rules, position, :at_least_a_draw)
