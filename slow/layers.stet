@@ -1,12 +1,10 @@
 // Checks the book against the search alone, all through random games on eight dots.
 import random
+import /src/book { min_free_links }
 import /src/figure { Figure }
 import /src/game { Game, Rules }
 import /src/links
 import /src/solver { Solver }
-
-// A fresh solver uses no layers once this few links are free.
-const searched_links = 15
 
 fn check(figure_text: Str, edit rng: random.Rng) {
   figure = Figure.parse(figure_text) else panic("not a figure")
@@ -18,7 +16,9 @@ fn check(figure_text: Str, edit rng: random.Rng) {
     rng.shuffle(edit moves)
     for link in moves {
       game.play(link) catch _ { break }
-      if rules.free_links(game.position).count_ones() > searched_links { continue }
+
+      // With no more free links than this, `alone` uses no layers.
+      if rules.free_links(game.position).count_ones() > min_free_links { continue }
       if with_layers.verdict(game) != alone.verdict(game) {
         (red, blue) = (links.names(game.position.red), links.names(game.position.blue))
         panic("{figure_text}: the verdicts differ with red {red} and blue {blue}")

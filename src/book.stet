@@ -10,9 +10,13 @@ import ./verdicts { Goal, Table }
 // What will be asked about, which says what's worth keeping.
 pub type Scope = one_position | every_move | whole_game
 
+// A position with fewer free links gets no layers, since a search to the end is quicker. This also
+// sets how much is proved without trusting the layers: see `is_late` in solver.stet. With less than
+// 15, that wouldn't cover six dots, and the claim on `is_small_board` there would fail.
+pub const min_free_links = 15
+
 // These were found by timing, and don't affect any verdict.
-const min_free_links = 15  // With fewer, a search to the end is quicker than solving layers.
-const searched_moves = 6   // Searching about this many moves costs as much as one more layer.
+const searched_moves = 6  // Searching about this many moves costs as much as one more layer.
 const later_layer_gap = 3
 
 // For each of Red's goals, earlier layers come first.
@@ -62,7 +66,9 @@ pub fn Book.reaches(
   }
 
   // A late position needs no layers.
-  claim if (old self).is_unused() and rules.free_links(position).count_ones() < 15 { @is_unused() }
+  claim if (old self).is_unused() and rules.free_links(position).count_ones() < min_free_links {
+    @is_unused()
+  }
 
   is_reds_turn = position.mover() is :red
   reds_goal = if is_reds_turn { goal } else { goal.for_opponent() }

@@ -3,7 +3,7 @@ import ./game { Game }
 import ./links { Link }
 import ./outlook
 import ./perfect { can_force, is_careful, is_playable, keeps }
-import ./solver { Solver }
+import ./solver { Solver, is_small_board }
 import ./verdicts { Goal }
 
 // Returns the first of the links that the computer can play, if there is one.
@@ -29,7 +29,7 @@ pub fn first_playable(preferred: [Link], game: Game, edit solver: Solver) -> Lin
     preferred.has(link) and is_careful(game.rules, game.position, link)
   }
 
-  claim solver.continues(old solver, game.rules.dots <= 6)
+  claim solver.continues(old solver, is_small_board(game.rules))
 
   for _done, link in preferred {
     invariant if solver.has_true_layers() {
@@ -47,7 +47,7 @@ fn can_play(game: Game, link: Link, edit solver: Solver) -> Bool {
   require game.ending is none
   claim if solver.has_true_layers() { result == is_playable(game.rules, game.position, link) }
   claim if result { is_careful(game.rules, game.position, link) }
-  claim solver.continues(old solver, game.rules.dots <= 6)
+  claim solver.continues(old solver, is_small_board(game.rules))
 
   if not links.has(game.rules.free_links(game.position), link) { return false }
 

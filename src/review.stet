@@ -4,7 +4,7 @@ import ./links { Link, Links, max_links }
 import ./outlook
 import ./perfect { gives_up, is_safe_move, verdict_at }
 import ./position { Player, Position, after_moves }
-import ./solver { Solver }
+import ./solver { Solver, is_small_board }
 import ./verdicts { Verdict }
 
 // `start` is the empty board's verdict.
@@ -55,14 +55,14 @@ pub fn Review.of(game: Game, edit solver: Solver) -> Review {
       and every at, move in result.moves { move.is_true(game.rules, after_moves(game.moves[..at])) }
   }
 
-  claim solver.continues(old solver, game.rules.dots <= 6)
+  claim solver.continues(old solver, is_small_board(game.rules))
 
   var replayed = Game.new(game.rules), moves = List<Judged>()
   start = solver.verdict(replayed)
   for _done, link in game.moves {
     invariant identical(replayed.rules, game.rules) and replayed.moves == game.moves[.._done]
     invariant moves.size == _done and every at, move in moves { move.link == game.moves[at] }
-    invariant solver.continues(old solver, game.rules.dots <= 6)
+    invariant solver.continues(old solver, is_small_board(game.rules))
     invariant if solver.has_true_layers() {
       start == verdict_at(game.rules, Position {})
         and every at, move in moves { move.is_true(game.rules, after_moves(game.moves[..at])) }
@@ -78,7 +78,7 @@ pub fn Review.of(game: Game, edit solver: Solver) -> Review {
 fn judge(game: Game, link: Link, edit solver: Solver) -> Judged {
   claim result.link == link
   claim if solver.has_true_layers() { result.is_true(game.rules, game.position) }
-  claim solver.continues(old solver, game.rules.dots <= 6)
+  claim solver.continues(old solver, is_small_board(game.rules))
 
   (mover, next) = (game.position.mover(), game.after(link))
   before = solver.verdict(game)
@@ -103,7 +103,7 @@ fn moves_giving(game: Game, wanted: Verdict, edit solver: Solver) -> Links {
     }
   }
 
-  claim solver.continues(old solver, game.rules.dots <= 6)
+  claim solver.continues(old solver, is_small_board(game.rules))
 
   var found: Links = 0
   links.for_each(game.rules.free_links(game.position), link => {

@@ -2,7 +2,7 @@
 // While many links are free, it takes each move's result from the book instead.
 part proofs/solver
 
-import ./book { Book, Scope }
+import ./book { Book, Scope, min_free_links }
 import ./counting
 import ./game { Game, Rules }
 import ./labeling { Key }
@@ -30,10 +30,24 @@ spec fn is_chosen(rules: Rules, position: Position, costs: Costs, link: Link) ->
   }
 }
 
-pub spec fn free_count(rules: Rules, position: Position) -> Int {
-  claim if rules.dots <= 6 { result <= 15 }
-
+spec fn free_count(rules: Rules, position: Position) -> Int {
   rules.free_links(position).count_ones()
+}
+
+// The solver needs no layers for this position. It asks the book only about those after a move,
+// and they have fewer than `min_free_links`.
+pub spec fn is_late(rules: Rules, position: Position) -> Bool {
+  claim if is_small_board(rules) { result }
+
+  free_count(rules, position) <= min_free_links
+}
+
+// Even the empty board is late.
+pub spec fn is_small_board(rules: Rules) -> Bool {
+  // README.md promises this, whatever `min_free_links` is tuned to.
+  claim if rules.dots <= 6 { result }
+
+  links.among(rules.dots).count_ones() <= min_free_links
 }
 
 pub fn Solver.new(take rules: Rules, scope: Scope = :one_position) -> Solver {
@@ -43,10 +57,10 @@ pub fn Solver.new(take rules: Rules, scope: Scope = :one_position) -> Solver {
 }
 
 // The rules stay, a wrong answer is never forgotten, and a late position needs no layers.
-pub spec fn Solver.continues(self, before: Solver, is_late: Bool) -> Bool {
+pub spec fn Solver.continues(self, before: Solver, needs_no_layers: Bool) -> Bool {
   identical(@rules, before.rules)
     and (before.has_true_layers() or not @has_true_layers())
-    and (@has_no_layers() or not (is_late and before.has_no_layers()))
+    and (@has_no_layers() or not (needs_no_layers and before.has_no_layers()))
 }
 
 pub fn Solver.table_size(self) -> Size { @solved.size }
@@ -54,7 +68,7 @@ pub fn Solver.table_size(self) -> Size { @solved.size }
 pub fn Solver.verdict(edit self, game: Game) -> Verdict {
   require game.rules == @rules
   claim if @has_true_layers() { result == verdict_at(game.rules, game.position) }
-  claim @continues(old self, free_count(game.rules, game.position) <= 15)
+  claim @continues(old self, is_late(game.rules, game.position))
 
   if game.ending is some(ending) {
     return match ending {
@@ -97,7 +111,7 @@ pub fn Solver.best_move(edit self, game: Game) -> Link {
     )
   }
 
-  claim @continues(old self, free_count(game.rules, game.position) <= 15)
+  claim @continues(old self, is_late(game.rules, game.position))
 
   outlook = Outlook.of(@rules, game.position)
   proof lists_safe_moves(@rules, outlook)
@@ -123,8 +137,11 @@ pub fn Solver.best_move(edit self, game: Game) -> Link {
 // One for each level of the search.
 fn scratch_outlooks() -> List<Outlook> { List.filled(max_links, Outlook {}) }
 
-// Returns whether the player to move can force the goal. The position that was asked about doesn't
-// use the book itself, so that its moves are tried in order of cost, whichever way they're solved.
+// Returns whether the player to move can force the goal.
+//
+// `uses_book` is false only for the position that was asked about. Going through its moves leaves
+// their results in the table, where `best_move` needs them next. It also keeps the book one move
+// away, which `is_late` relies on.
 fn Solver.reaches(
   edit self,
   outlook: Outlook,
@@ -135,7 +152,10 @@ fn Solver.reaches(
 ) -> Bool {
   proved require outlook.is_right(@rules) and labeling.is_key_of(outlook.position, key)
   claim if @has_true_layers() { result == can_force(@rules, outlook.position, goal) }
-  claim @continues(old self, free_count(@rules, outlook.position) + Int(uses_book) <= 15)
+  claim @continues(
+    old self,
+    free_count(@rules, outlook.position) + Int(uses_book) <= min_free_links,
+  )
 
   if @solved.reaches(key, goal) is some(known) { return known }
 
@@ -162,7 +182,7 @@ fn Solver.has_move(edit self, outlook: Outlook, goal: Goal, edit deeper: [Outloo
     result == any link in 0..max_links { keeps(@rules, outlook.position, link, goal) }
   }
 
-  claim @continues(old self, free_count(old @rules, outlook.position) <= 15)
+  claim @continues(old self, is_late(old @rules, outlook.position))
 
   keys = @label_moves(outlook)
 
@@ -184,7 +204,7 @@ inline fn Solver.cheapest_keeping(
   proved require outlook.is_right(@rules),
     every link in 0..max_links { has_key(outlook, keys, link) },
     is_sorted_out(self, outlook, goal, moves, max_links)
-  spec is_late = free_count(old @rules, outlook.position) <= 15
+  spec needs_no_layers = is_late(old @rules, outlook.position)
   claim if result is some(link) { links.has(outlook.mover.safe, link) }
   claim if @has_true_layers() and result is some(link) {
     keeps(@rules, outlook.position, link, goal)
@@ -198,12 +218,13 @@ inline fn Solver.cheapest_keeping(
     }
   }
 
-  claim @continues(old self, is_late)
+  claim @continues(old self, needs_no_layers)
 
   costs = ordering.costs(outlook)
   var untried = moves
   while untried != 0 {
-    invariant @continues(old self, is_late), is_sorted_out(self, outlook, goal, untried, max_links)
+    invariant @continues(old self, needs_no_layers),
+      is_sorted_out(self, outlook, goal, untried, max_links)
 
     link = ordering.cheapest(untried, costs)
     proof makes_safe_move(@rules, outlook, link, goal)
