@@ -174,21 +174,17 @@ fn Solver.reaches(
   is_reached
 }
 
-// Returns whether any move forces the goal. It doesn't say which, since the one that it comes to
-// first depends on what's in the table.
+// Returns whether any move forces the goal.
 fn Solver.has_move(edit self, outlook: Outlook, goal: Goal, edit deeper: [Outlook]) -> Bool {
   proved require outlook.is_right(@rules)
-  claim if @has_true_layers() {
-    result == any link in 0..max_links { keeps(@rules, outlook.position, link, goal) }
-  }
-
+  claim if @has_true_layers() { result == can_keep(@rules, outlook.position, goal) }
   claim @continues(old self, is_late(old @rules, outlook.position))
 
   keys = @label_moves(outlook)
 
   // A move that's already known to work saves searching any.
-  (known_move, untried) = @look_up_moves(outlook, goal, keys)
-  if known_move is not none { return true }
+  (is_known, untried) = @look_up_moves(outlook, goal, keys)
+  if is_known { return true }
   untried != 0 and @cheapest_keeping(outlook, goal, keys, untried, edit deeper) is not none
 }
 
@@ -254,31 +250,33 @@ inline fn Solver.label_moves(self, outlook: Outlook) -> [u64; max_links] {
   keys
 }
 
-// Returns a move that the table says will work, and those that it knows nothing about.
+// Returns whether the table says that a move will work, and the moves that it knows nothing about.
 inline fn Solver.look_up_moves(
   self,
   outlook: Outlook,
   goal: Goal,
   keys: [u64; max_links],
-) -> (Link?, Links) {
+) -> (Bool, Links) {
   proved require outlook.is_right(@rules),
     every link in 0..max_links { has_key(outlook, keys, link) }
-  claim is_progress(self, outlook, goal, result.0, result.1, max_links)
+  claim if result.0 and @has_true_layers() { can_keep(@rules, outlook.position, goal) }
+  claim result.0 or is_sorted_out(self, outlook, goal, result.1, max_links)
 
-  var untried: Links = 0, known_move: Link? = none
+  var is_known = false, untried: Links = 0
   proof lists_safe_moves(@rules, outlook)
   links.for_each(outlook.mover.safe, link => {
-    invariant is_progress(self, outlook, goal, known_move, untried, link)
+    invariant if is_known and @has_true_layers() { can_keep(@rules, outlook.position, goal) }
+    invariant is_known or is_sorted_out(self, outlook, goal, untried, link)
 
     key = keys[link]
     proof makes_safe_move(@rules, outlook, link, goal)
     prove key >> 56 == 0 and verdicts.stands_for(key, @rules, outlook.position.after(link))
     match @solved.reaches(key, goal.for_opponent()) {
       none => untried |= links.only(link)
-      some(false) => known_move = link
+      some(false) => is_known = true
       some(true) => {}
     }
   })
 
-  (known_move, untried)
+  (is_known, untried)
 }

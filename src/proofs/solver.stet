@@ -15,10 +15,13 @@ proof fn makes_safe_move(rules: Rules, view: Outlook, link: Link, goal: Goal) {
   perfect.turn_passes(rules, view.position, link)
 }
 
+spec fn can_keep(rules: Rules, position: Position, goal: Goal) -> Bool {
+  any link in 0..max_links { keeps(rules, position, link, goal) }
+}
+
 proof fn needs_a_move(rules: Rules, position: Position, goal: Goal) {
   require free_count(rules, position) > 0
-  claim can_force(rules, position, goal)
-    == any link in 0..max_links { keeps(rules, position, link, goal) }
+  claim can_force(rules, position, goal) == can_keep(rules, position, goal)
 
   prove rules.free_links(position) == perfect.left(rules, movers(position), waiters(position))
 }
@@ -46,19 +49,6 @@ spec fn is_sorted_out(solver: Solver, view: Outlook, goal: Goal, untried: Links,
         or not keeps(solver.rules, view.position, link, goal)
     }
   }
-}
-
-spec fn is_progress(
-  solver: Solver,
-  view: Outlook,
-  goal: Goal,
-  found: Link?,
-  untried: Links,
-  end: Int,
-) -> Bool {
-  link = found else return is_sorted_out(solver, view, goal, untried, end)
-  links.has(view.mover.safe, link)
-    and (keeps(solver.rules, view.position, link, goal) or not solver.has_true_layers())
 }
 
 // The same position always gets the same link, however it was reached, and whatever the solvers
