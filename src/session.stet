@@ -40,14 +40,38 @@ pub fn play(take game: Game, computer: Computer, preferred: [Link], style: Style
     say("\n{display.board(game, style)}")
     if game.ending is some(ending) { say(display.announcement(game.rules, ending)) }
     if computer is :both { return }
-    if ask(edit game, edit solver, edit input, computer, style) is :left {
-      if game.ending is none { say("The game wasn't finished.") }
-      return
+    match ask(edit game, edit solver, edit input, computer, style) {
+      :moved => {}
+      // Layers that were chosen for a later position would make an earlier one slow to search.
+      :took_back => solver = Solver.new(game.rules, :whole_game)
+      :left => {
+        if game.ending is none { say("The game wasn't finished.") }
+        return
+      }
     }
   }
 }
 
-type Turn = changed | left
+// What a person can type. An undo has whatever followed the word and a space.
+type Request = move(Link) | hint | undo([u8]?) | review | quit | unknown
+
+fn Request.parse(line: [u8]) -> Request {
+  typed = line.trim()
+  (first_word, rest) = typed.cut(' ')
+  if first_word.equals_no_case_ascii("undo") { return :undo(rest) }
+  if typed.equals_no_case_ascii("hint") { return :hint }
+  if typed.equals_no_case_ascii("review") { return :review }
+  if typed.equals_no_case_ascii("quit") { return :quit }
+  if links.parse(typed) is some(link) { :move(link) } else { :unknown }
+}
+
+table works_after_the_game(request: Request) -> Bool {
+  :undo(_) or :review or :quit  => true
+  :move(_) or :hint or :unknown => false
+}
+
+// How a person's turn ended.
+type Turn = moved | took_back | left
 
 // Asks until the person makes a move that's allowed, takes some back, quits or ends the input.
 fn ask(
@@ -58,42 +82,57 @@ fn ask(
   style: Style,
 ) -> Turn {
   loop {
-    io.write_stdout(question(game))
-    line = input.read_line() else {
-      say("")
-      return :left
+    line = prompt(question(game), edit input) else return :left
+    request = Request.parse(line)
+    if game.ending is none or works_after_the_game(request) {
+      if carry_out(request, edit game, edit solver, computer, style) is some(turn) { return turn }
     }
+  }
+}
 
-    word = line.trim()
-    if word.equals_no_case_ascii("quit") { return :left }
-    (first_word, rest) = word.cut(' ')
-    if first_word.equals_no_case_ascii("undo") {
-      if undo(edit game, computer, rest) is some(taken) {
-        // Layers that were chosen for a later position would make an earlier one slow to search.
-        solver = Solver.new(game.rules, :whole_game)
+// Returns none if the input has ended.
+fn prompt(text: Str, edit input: io.Reader) -> List<u8>? {
+  io.write_stdout(text)
+  line = input.read_line()
+  if line is none { say("") }
+  line
+}
+
+// Returns none if the person should be asked again.
+fn carry_out(
+  request: Request,
+  edit game: Game,
+  edit solver: Solver,
+  computer: Computer,
+  style: Style,
+) -> Turn? {
+  match request {
+    :move(link) => {
+      game.play(link) catch refusal {
+        say("You can't color {links.name(link)}: {refusal.reason}.")
+        return none
+      }
+
+      return :moved
+    }
+    :hint => {
+      best = links.name(solver.best_move(game))
+      say("Try {best}. With perfect play, {display.verdict(solver.verdict(game))}.")
+    }
+    :undo(digits) => {
+      if undo(edit game, computer, digits) is some(taken) {
         say("Took back {taken.map(link => links.name(link)).join(" ")}.")
-        return :changed
+        return :took_back
       }
 
       say("There's no such move to take back.")
-    } else if word.equals_no_case_ascii("review") {
-      io.write_stdout(report.review_of(game, style))
-    } else if game.ending is not none {
-      continue
-    } else if word.equals_no_case_ascii("hint") {
-      best = links.name(solver.best_move(game))
-      say("Try {best}. With perfect play, {display.verdict(solver.verdict(game))}.")
-    } else if links.parse(word) is some(link) {
-      game.play(link) catch refusal {
-        say("You can't color {links.name(link)}: {refusal.reason}.")
-        continue
-      }
-
-      return :changed
-    } else {
-      say(instructions)
     }
+    :review => io.write_stdout(report.review_of(game, style))
+    :quit => return :left
+    :unknown => say(instructions)
   }
+
+  none
 }
 
 fn question(game: Game) -> Text {
