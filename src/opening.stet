@@ -77,7 +77,7 @@ inline fn Spot.red(self) -> Links { atlas.patterns(@level)[@pattern] }
 
 inline fn Spot.key(self) -> labeling.Key { labeling.key(Position { red: @red(), blue: @blue }) }
 
-// Its methods all return whether Red can force the layer's goal.
+// Its `to_move` and `try` methods all return whether Red can force the layer's goal.
 type Search { rules: read Rules, endgame: read Endgame, layer: read Layer }
 
 inline fn Search.red_to_move(
@@ -125,6 +125,7 @@ inline fn Search.blue_to_move(
   is_reached
 }
 
+// Red needs one move that reaches the goal.
 simd fn Search.try_red_moves(
   self,
   spot: Spot,
@@ -136,59 +137,126 @@ simd fn Search.try_red_moves(
   claim if is_ready { leaves_earlier(old habits, habits, 2 * spot.level) }
 
   Spot { level, pattern, blue } = spot
-  if habits[level][pattern].red.is_empty() { habits[level][pattern].red = @red_moves(spot) }
-
-  proof changes_one_habit(self, old habits, habits, spot)
-  proof if is_ready { needs_a_move(self, spot, :red) }
+  @list_moves(spot, :red, edit habits)
   spec moves = habits[level][pattern].red
-  prove if is_ready { lists_reds(moves, @rules, pattern_at(level, pattern)) }
+  proof if is_ready { can_try_in_turn(self, spot, :red, old habits, moves) }
   for index in 0..habits[level][pattern].red.size {
     invariant if is_ready {
-      @knows(habits, solved)
-        and leaves_earlier(old habits, habits, 2 * level)
-        and habits_at(habits, level, pattern).red == moves
-        and every i in 0..index { not @works(spot, :red, moves[i].link) }
+      @has_tried(spot, :red, moves, index, old habits, habits, solved)
     }
 
     link: Link = habits[level][pattern].red[index].link
-    prove if is_ready { moves[index].link == link and is_listed(moves, link) }
-    if links.has(blue, link) { continue }
-    step = atlas.step(level, pattern, link)
-    next = Spot {
-      level: level + 1,
-      pattern: step.target(),
-      blue: atlas.rename(blue, step.renaming()),
-    }
-
-    proof if is_ready {
-      atlas.renames_set(level, pattern, link, step.renaming(), blue, next.blue)
-      red_moves_on(self, spot, link, next)
-    }
-
-    spec earlier = habits
-    is_reached = @blue_to_move(next, edit habits, edit solved)
-    proof if is_ready {
-      prove keeps_lists(earlier, habits, 2 * level + 1, level, pattern)
-      still_leaves_earlier(old habits, earlier, habits, 2 * level)
-    }
-
-    if is_reached {
-      spec before = habits
-      promote(edit habits[level][pattern].red, index)
-      proof changes_one_habit(self, before, habits, spot)
-      prove if is_ready {
-        lists_reds(habits_at(habits, level, pattern).red, @rules, pattern_at(level, pattern))
-      }
-
-      prove if is_ready {
-        habits_at(habits, level, pattern).is_right(@rules, @layer, level, pattern)
-      }
-
+    if has(blue, link) { continue }
+    if @blue_to_move(@after_red(spot, link), edit habits, edit solved) {
+      @promote_at(spot, :red, index, edit habits)
       return true
     }
   }
 
   false
+}
+
+// Blue needs one safe move that stops Red.
+simd fn Search.try_blue_moves(
+  self,
+  spot: Spot,
+  edit habits: [List<Habits>],
+  edit solved: Table,
+) -> Bool {
+  spec is_ready = @is_ready(spot, :blue, old habits, old solved) and spot.level < @layer.level
+  claim if is_ready { @is_answer(spot, :blue, result) and @knows(habits, solved) }
+  claim if is_ready { leaves_earlier(old habits, habits, 2 * spot.level - 1) }
+
+  Spot { level, pattern, blue } = spot
+  @list_moves(spot, :blue, edit habits)
+  losing = completing(@rules, blue)
+  spec moves = habits[level][pattern].blue
+  proof if is_ready { can_try_in_turn(self, spot, :blue, old habits, moves) }
+  for index in 0..habits[level][pattern].blue.size {
+    invariant if is_ready {
+      @has_tried(spot, :blue, moves, index, old habits, habits, solved)
+    }
+
+    link: Link = habits[level][pattern].blue[index].link
+    if has(blue, link) or has(losing, link) { continue }
+    if not @red_to_move(@after_blue(spot, link), edit habits, edit solved) {
+      @promote_at(spot, :blue, index, edit habits)
+      return false
+    }
+  }
+
+  true
+}
+
+// Lists the player's moves, if this is the first time that they're needed for this pattern.
+inline fn Search.list_moves(self, spot: Spot, mover: Player, edit habits: [List<Habits>]) {
+  spec is_ready = @is_searching(spot, mover) and are_right(old habits, @rules, @layer)
+  claim if is_ready { are_right(habits, @rules, @layer) }
+  claim if is_ready { @lists_moves(spot, mover, moves_at(habits, spot, mover)) }
+  claim leaves_earlier(old habits, habits, colored_at(spot, mover))
+
+  Spot { level, pattern, .. } = spot
+  if mover is :red and habits[level][pattern].red.is_empty() {
+    habits[level][pattern].red = @red_moves(spot)
+  } else if mover is :blue and habits[level][pattern].blue.is_empty() {
+    habits[level][pattern].blue = moves_among(links.among(@rules.dots) & ~spot.red())
+  }
+
+  proof changes_one_habit(self, old habits, habits, spot)
+}
+
+// Red's move leads to another of the atlas's patterns, and so renames Blue's links.
+inline fn Search.after_red(self, spot: Spot, link: Link) -> Spot {
+  claim result.level == spot.level + 1
+  claim if @can_move(spot, :red, link) {
+    @is_at(result, :blue) and @is_answer(result, :blue, @works(spot, :red, link))
+  }
+
+  Spot { level, pattern, blue } = spot
+  step = atlas.step(level, pattern, link)
+  next = Spot {
+    level: level + 1,
+    pattern: step.target(),
+    blue: atlas.rename(blue, step.renaming()),
+  }
+
+  proof if @can_move(spot, :red, link) {
+    needs_a_move(self, spot, :red)
+    atlas.renames_set(level, pattern, link, step.renaming(), blue, next.blue)
+    red_moves_on(self, spot, link, next)
+  }
+
+  next
+}
+
+inline fn Search.after_blue(self, spot: Spot, link: Link) -> Spot {
+  claim result.level == spot.level
+  claim if @can_move(spot, :blue, link) and spot.level < @layer.level {
+    @is_at(result, :red) and @is_answer(result, :red, not @works(spot, :blue, link))
+  }
+
+  proof if @can_move(spot, :blue, link) { blue_moves_on(self, spot, link) }
+  Spot { ..spot, blue: spot.blue | only(link) }
+}
+
+// Counts a success for the move, so that it may be tried sooner next time.
+inline fn Search.promote_at(
+  self,
+  spot: Spot,
+  mover: Player,
+  index: Int,
+  edit habits: [List<Habits>],
+) {
+  claim if are_right(old habits, @rules, @layer) { are_right(habits, @rules, @layer) }
+  claim leaves_earlier(old habits, habits, colored_at(spot, mover))
+
+  if mover is :red {
+    promote(edit habits[spot.level][spot.pattern].red, index)
+  } else {
+    promote(edit habits[spot.level][spot.pattern].blue, index)
+  }
+
+  proof changes_one_habit(self, old habits, habits, spot)
 }
 
 inline fn Search.try_last_moves(self, spot: Spot, edit habits: Habits) -> Bool {
@@ -280,65 +348,6 @@ fn Search.red_moves(self, spot: Spot) -> List<Move> {
   })
 
   moves_among(safe)
-}
-
-simd fn Search.try_blue_moves(
-  self,
-  spot: Spot,
-  edit habits: [List<Habits>],
-  edit solved: Table,
-) -> Bool {
-  spec is_ready = @is_ready(spot, :blue, old habits, old solved) and spot.level < @layer.level
-  claim if is_ready { @is_answer(spot, :blue, result) and @knows(habits, solved) }
-  claim if is_ready { leaves_earlier(old habits, habits, 2 * spot.level - 1) }
-
-  Spot { level, pattern, blue } = spot
-  if habits[level][pattern].blue.is_empty() {
-    habits[level][pattern].blue = moves_among(links.among(@rules.dots) & ~spot.red())
-  }
-
-  losing = completing(@rules, blue)
-  proof changes_one_habit(self, old habits, habits, spot)
-  proof if is_ready { needs_a_move(self, spot, :blue) }
-  spec moves = habits[level][pattern].blue
-  prove if is_ready { lists_blues(moves, @rules, pattern_at(level, pattern)) }
-  for index in 0..habits[level][pattern].blue.size {
-    invariant if is_ready {
-      @knows(habits, solved)
-        and leaves_earlier(old habits, habits, 2 * level - 1)
-        and habits_at(habits, level, pattern).blue == moves
-        and every i in 0..index { not @works(spot, :blue, moves[i].link) }
-    }
-
-    link: Link = habits[level][pattern].blue[index].link
-    prove if is_ready { moves[index].link == link and is_listed(moves, link) }
-
-    if has(blue, link) or has(losing, link) { continue }
-    proof if is_ready { blue_moves_on(self, spot, link) }
-    spec earlier = habits
-    is_reached = @red_to_move(Spot { ..spot, blue: blue | only(link) }, edit habits, edit solved)
-    proof if is_ready {
-      prove keeps_lists(earlier, habits, 2 * level, level, pattern)
-      still_leaves_earlier(old habits, earlier, habits, 2 * level - 1)
-    }
-
-    if not is_reached {
-      spec before = habits
-      promote(edit habits[level][pattern].blue, index)
-      proof changes_one_habit(self, before, habits, spot)
-      prove if is_ready {
-        lists_blues(habits_at(habits, level, pattern).blue, @rules, pattern_at(level, pattern))
-      }
-
-      prove if is_ready {
-        habits_at(habits, level, pattern).is_right(@rules, @layer, level, pattern)
-      }
-
-      return false
-    }
-  }
-
-  true
 }
 
 // Returns the links that would complete the figure for a player who has these.

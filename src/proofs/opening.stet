@@ -136,6 +136,92 @@ spec fn Search.works(self, spot: Spot, mover: Player, link: Int) -> Bool {
   }
 }
 
+// The link is free, and wouldn't complete the figure for that player.
+spec fn Search.can_move(self, spot: Spot, mover: Player, link: Link) -> Bool {
+  red = pattern_at(spot.level, spot.pattern)
+  own = if mover is :red { red } else { spot.blue }
+  @is_at(spot, mover)
+    and is_beside(@rules, red, link)
+    and not has(spot.blue, link)
+    and not @rules.has_figure(own | only(link))
+}
+
+// How many links are colored.
+spec fn colored_at(spot: Spot, mover: Player) -> Int { 2 * spot.level - Int(mover is :blue) }
+
+spec fn moves_at(habits: [List<Habits>], spot: Spot, mover: Player) -> [Move] {
+  here = habits_at(habits, spot.level, spot.pattern)
+  if mover is :red { here.red } else { here.blue }
+}
+
+spec fn Search.lists_moves(self, spot: Spot, mover: Player, moves: [Move]) -> Bool {
+  red = pattern_at(spot.level, spot.pattern)
+  if mover is :red { lists_reds(moves, @rules, red) } else { lists_blues(moves, @rules, red) }
+}
+
+// None of the first `count` moves worked, and searching them left their list as it was.
+spec fn Search.has_tried(
+  self,
+  spot: Spot,
+  mover: Player,
+  moves: [Move],
+  count: Int,
+  start: [List<Habits>],
+  now: [List<Habits>],
+  solved: Table,
+) -> Bool {
+  @knows(now, solved)
+    and leaves_earlier(start, now, colored_at(spot, mover))
+    and moves_at(now, spot, mover) == moves
+    and every i in 0..count { i >= moves.size or not @works(spot, mover, moves[i].link) }
+}
+
+// The moves from here lead to more searching, and not straight into the layer.
+spec fn Search.is_searching(self, spot: Spot, mover: Player) -> Bool {
+  @is_at(spot, mover) and spot.level + Int(mover is :red) < @layer.level
+}
+
+// All that a loop over the moves needs to know, so that it has no steps of its own.
+proof fn can_try_in_turn(
+  search: Search,
+  spot: Spot,
+  mover: Player,
+  start: [List<Habits>],
+  moves: [Move],
+) {
+  require search.is_searching(spot, mover), search.lists_moves(spot, mover, moves)
+
+  claim search.is_answer(spot, mover, mover is :red)
+    == any move in moves { search.works(spot, mover, move.link) }
+  claim not search.rules.has_figure(spot.blue)
+
+  // Searching or promoting a move leaves the callers' lists as they were...
+  spec colored = colored_at(spot, mover)
+  claim every before: [List<Habits>] {
+    every now: [List<Habits>] {
+      if leaves_earlier(start, before, colored)
+          and (leaves_earlier(before, now, colored) or leaves_earlier(before, now, colored + 1)) {
+        leaves_earlier(start, now, colored)
+      }
+    }
+  } by {
+    still_leaves_earlier(start, before, now, colored)
+  }
+
+  // ...and searching one leaves this list too.
+  claim every before: [List<Habits>] {
+    every now: [List<Habits>] {
+      if leaves_earlier(before, now, colored + 1) {
+        moves_at(now, spot, mover) == moves_at(before, spot, mover)
+      }
+    }
+  } by {
+    prove keeps_lists(before, now, colored + 1, spot.level, spot.pattern)
+  }
+
+  needs_a_move(search, spot, mover)
+}
+
 proof fn changes_one_habit(
   search: Search,
   before: [List<Habits>],
