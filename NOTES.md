@@ -20,7 +20,6 @@
 
 ## Other rules
 ### The game
-- If the links run out and nobody has completed the figure, it's a draw.
 - There's no passing. A player with no safe link has to complete the figure, and a last link that
   completes it is a loss and not a draw.
 - A figure is complete even if other links, of either color, cross it or join its dots.
@@ -43,8 +42,7 @@
 ### `solve`
 - A key depends only on the colored links, and not on the figure or on how many dots are unused.
   Swapping the two colors isn't a renaming.
-- The table is built afresh for each run, and nothing is saved. "Positions in the table" counts
-  those that were searched, and not those in the endgame's solved layers.
+- The table is built afresh for each run, and nothing is saved.
 - A position's chosen link doesn't depend on whether the figure was named or drawn, on the letters
   that drew it, or on the number of cores or timing.
 
